@@ -1,0 +1,26 @@
+# Notes
+
+## Open questions for the owner
+- **Who says what one event is?** SPEC.md doesn't. Here the association does: it gives each event
+  an id and a run of days, and the wind and the rain of those days pay once, together. So that the
+  same weather can't be paid for under two ids, a member's paid events may not share a day.
+- **Should a total with a missing day pay, if its other days already reach a tier?** Here it doesn't,
+  since SPEC.md says that missing rainfall leaves the trigger undecided. If both gauges are lost for
+  good, that part stays undecided until the association supplies a reading. Another run of days in
+  the same event still pays if it's complete.
+- **What does a waiting period wait for?** Here it runs from the day that a member's cover starts,
+  and each trigger has its own. It isn't a pause between two payouts.
+- **Is money taken back when a corrected record earns less?** Here it isn't. The payout is then zero,
+  and what was paid still counts against the cover.
+
+## Rules that must always hold
+1. A storm that passes close to my market between two recorded positions still counts.
+2. One event pays me its highest tier and no more, however often it's settled.
+3. My payouts for a season never exceed my cover, to the centavo.
+4. Missing rainfall is never guessed. It comes from the named backup gauge, or the trigger is left
+   undecided.
+5. Weather in my waiting period, or outside the season, earns nothing.
+6. Every payout comes with a measurement that meets the tier that was paid.
+
+## Other rules
+- A share of the cover is rounded down to the centavo.
