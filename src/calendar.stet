@@ -1,0 +1,32 @@
+// Runs of days in the Philippines, and the seconds that they span.
+
+import time { Date }
+
+// Seconds since the start of 1970 in UTC, in the years 0 to 9999 that a Date can have.
+pub type UnixTime = Int where -62_167_219_200 <= it <= 253_402_300_799
+
+// Both ends are included in each of these.
+pub data Days { first: Date, last: Date } where first.day_number() <= last.day_number()
+pub data Seconds { first: Int, last: Int }
+
+const seconds_per_day = 86_400
+const utc_offset = 8 * 3600  // Philippine time has no daylight saving.
+
+pub Days is Shown {
+  fn text(self) -> Text { "{@first} to {@last}" }
+}
+
+pub fn Days.has(self, day_number: Int) -> Bool {
+  @first.day_number() <= day_number <= @last.day_number()
+}
+
+pub fn Days.overlaps(self, other: Days) -> Bool {
+  @has(other.first.day_number()) or other.has(@first.day_number())
+}
+
+pub fn Days.seconds(self) -> Seconds {
+  Seconds {
+    first: @first.day_number() * seconds_per_day - utc_offset,
+    last: (@last.day_number() + 1) * seconds_per_day - utc_offset - 1,
+  }
+}
