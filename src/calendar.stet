@@ -30,3 +30,5 @@ pub fn Days.seconds(self) -> Seconds {
     last: (@last.day_number() + 1) * seconds_per_day - utc_offset - 1,
   }
 }
+
+pub fn Seconds.has(self, at: Int) -> Bool { @first <= at <= @last }
