@@ -54,6 +54,13 @@ pub spec fn Leg.blows(self, tenths: Int, at: Int) -> Bool {
   @scaled(@from.wind.units, @to.wind.units, at) >= tenths * @duration()
 }
 
+// Whether there was a second in `period` when the storm was both this near and this strong.
+pub spec fn Leg.strikes(self, place: Point, meters: Int, wind: Wind, period: Seconds) -> Bool {
+  any at in @from.at..=@to.at {
+    period.has(at) and @blows(wind.units, at) and @is_within(place, meters, at)
+  }
+}
+
 // Whether the distance and the wind are what the leg had at that second.
 pub spec fn Approach.is_true_for(self, place: Point) -> Bool {
   @leg.has(@at)
@@ -69,17 +76,24 @@ pub fn Leg.closest(self, place: Point, wind: Wind, period: Seconds) -> Approach?
     found.leg == self and found.is_true_for(place) and period.has(found.at) and found.wind >= wind
   }
 
-  claim every at in @from.at..=@to.at {
-    if period.has(at) and @blows(wind.units, at) {
-      result is some(found) and not @is_within(place, found.distance.units - 1, at)
-    }
+  claim every meters: Int {
+    @strikes(place, meters, wind, period)
+      == (result is some(found) and found.distance.units <= meters)
   }
 
   strong = try @while_blowing(wind)
   first = max(strong.first, period.first)
   last = min(strong.last, period.last)
   if first > last { return none }
-  @measure(place, @nearest_second(place, first, last))
+  nearest = @measure(place, @nearest_second(place, first, last))
+  prove every meters: Int {
+    @is_within(place, meters, nearest.at) == (nearest.distance.units <= meters)
+  } by {
+    squares_grow(meters + 1, nearest.distance.units, @duration())
+    squares_grow(nearest.distance.units + 1, meters + 1, @duration())
+  }
+
+  nearest
 }
 
 // Returns the part of the leg that has at least this wind.
@@ -187,4 +201,8 @@ proof fn parabola_rises(a: Int, b: Int, lowest: Int, t: Int, u: Int) {
 
   prove if t > u { a * (t + u) >= 2 * b }
   prove if t < u { a * (t + u) <= 2 * b }
+}
+
+proof fn squares_grow(a: Int, b: Int, scale: Int) {
+  claim if 0 <= a <= b and scale > 0 { (a * scale) * (a * scale) <= (b * scale) * (b * scale) }
 }

@@ -2,9 +2,16 @@
 
 import time { Date }
 import ./calendar { Days }
+import ./leg { Coordinate, Fix, Point, Wind }
 
 pub fn november(day: Int) -> Date { Date.of(2027, 11, day) else panic("November has 30 days") }
 
 pub fn november_days(first: Int, last: Int) -> Days {
   Days { first: november(first), last: november(last) }
+}
+
+// A fix at an hour of a day in November, in Philippine time.
+pub fn fix_at(day: Int, hour: Int, east: Coordinate, north: Coordinate, wind: Wind) -> Fix {
+  at = november(day).start_of_day().seconds() + (hour - 8) * 3600
+  Fix { at, center: Point { east, north }, wind }
 }

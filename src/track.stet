@@ -1,0 +1,89 @@
+// A storm's whole track.
+
+import ./calendar { Seconds, UnixTime }
+import ./leg { Approach, Fix, Leg, Point, Wind }
+
+pub type Track { pub readonly legs: List<Leg> }
+
+pub data ConflictingFixes { at: UnixTime }
+
+pub ConflictingFixes is Shown {
+  fn text(self) -> Text {
+    "the track has two different fixes at {Moment.from_seconds(@at)}"
+  }
+}
+
+// Joins each fix to the next one in time. They may come in any order, and may be repeated.
+pub fn Track.new(fixes: [Fix]) -> Track fails ConflictingFixes {
+  claim fails == any a in fixes {
+    any b in fixes { a.at == b.at and a != b }
+  }
+
+  claim if succeeds {
+    every leg in result.legs {
+      fixes.has(leg.from) and fixes.has(leg.to) and are_neighbors(fixes, leg.from, leg.to)
+    }
+  }
+
+  claim if succeeds {
+    every a in fixes {
+      every b in fixes {
+        every at in a.at..=b.at { spans(result.legs, at) }
+      }
+    }
+  }
+
+  in_order = fixes.sorted_by(fix => fix.at)
+  if in_order is [only] { return Track { legs: [Leg { from: only, to: only }] } }
+
+  var legs = List<Leg>()
+  for i in 1..in_order.size {
+    invariant if i > 1 {
+      every at in in_order[0].at..=in_order[i - 1].at { spans(legs, at) }
+    }
+
+    from = in_order[i - 1]
+    to = in_order[i]
+    if from.at == to.at and from != to { fail ConflictingFixes { at: from.at } }
+    legs.push(Leg { from, to })
+  }
+
+  Track { legs }
+}
+
+spec fn spans(legs: [Leg], at: Int) -> Bool {
+  any leg in legs { leg.has(at) }
+}
+
+spec fn are_neighbors(fixes: [Fix], from: Fix, to: Fix) -> Bool {
+  every fix in fixes { fix.at <= from.at or fix.at >= to.at }
+}
+
+pub spec fn Track.strikes(self, place: Point, meters: Int, wind: Wind, period: Seconds) -> Bool {
+  any leg in @legs { leg.strikes(place, meters, wind, period) }
+}
+
+// Returns the closest that the storm came to a place in `period`, while it had at least this wind.
+pub fn Track.closest(self, place: Point, wind: Wind, period: Seconds) -> Approach? {
+  claim if result is some(found) {
+    @legs.has(found.leg)
+      and found.is_true_for(place)
+      and period.has(found.at)
+      and found.wind >= wind
+  }
+
+  claim every meters: Int {
+    @strikes(place, meters, wind, period)
+      == (result is some(found) and found.distance.units <= meters)
+  }
+
+  nearest =
+    @legs.filter_map(leg => leg.closest(place, wind, period)).min_by(found => found.distance)
+  prove every leg in @legs {
+    if leg.closest(place, wind, period) is some(other) {
+      nearest is some(found) and found.distance <= other.distance
+    }
+  }
+
+  nearest
+}
