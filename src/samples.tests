@@ -3,6 +3,7 @@
 import time { Date }
 import ./calendar { Days }
 import ./leg { Coordinate, Fix, Point, Wind }
+import ./rain { Rainfall, Reading }
 
 pub fn november(day: Int) -> Date { Date.of(2027, 11, day) else panic("November has 30 days") }
 
@@ -14,4 +15,14 @@ pub fn november_days(first: Int, last: Int) -> Days {
 pub fn fix_at(day: Int, hour: Int, east: Coordinate, north: Coordinate, wind: Wind) -> Fix {
   at = november(day).start_of_day().seconds() + (hour - 8) * 3600
   Fix { at, center: Point { east, north }, wind }
+}
+
+// One gauge's readings from a day in November on. A none is a day that it missed.
+pub fn readings(gauge: Str, first: Int, amounts: [Rainfall?]) -> List<Reading> {
+  var all = List<Reading>()
+  for i, amount in amounts {
+    if amount is some(rain) { all.push(Reading { gauge, day: november(first + i), rain }) }
+  }
+
+  all
 }

@@ -1,0 +1,149 @@
+// Daily rain records, and their totals over several days.
+
+import time { Date }
+
+// The wettest day on record had under 2,000 mm. The limit stops a feed's 9999 for "missing" from
+// earning a payout.
+pub type Millimeters = Decimal(2)
+pub type Rainfall = Millimeters where 0 <= it <= 5000
+
+// What one gauge caught in one day. A day with no Reading is missing, which isn't the same as dry.
+pub data Reading { gauge: Text, day: Date, rain: Rainfall }
+
+pub data Gauges { main: Text, backup: Text? }
+
+// The reading that stands for a market on one day.
+pub data DailyRain { reading: Reading, is_backup: Bool }
+
+// The rain of a run of days, with a reading for each.
+pub data Total { rain: Millimeters, days: List<DailyRain> }
+
+pub type Records { rain: Map<(Text, Date), Rainfall> }
+
+pub data ConflictingReadings { gauge: Text, day: Date }
+
+pub ConflictingReadings is Shown {
+  fn text(self) -> Text { "gauge {@gauge} has two different readings for {@day}" }
+}
+
+// The readings may come in any order, and may be repeated.
+pub fn Records.new(readings: [Reading]) -> Records fails ConflictingReadings {
+  claim if succeeds {
+    every reading: Reading { result.has(reading) == readings.has(reading) }
+  }
+
+  var rain = Map<(Text, Date), Rainfall>()
+  for reading in readings {
+    key = (reading.gauge, reading.day)
+    if rain.get(key) is some(other) and other != reading.rain {
+      fail ConflictingReadings { gauge: reading.gauge, day: reading.day }
+    }
+
+    rain[key] = reading.rain
+  }
+
+  Records { rain }
+}
+
+pub spec fn Records.has(self, reading: Reading) -> Bool {
+  @rain.get((reading.gauge, reading.day)) == reading.rain
+}
+
+// Whether neither of a market's gauges has a reading for a day.
+pub spec fn Records.lack(self, gauges: Gauges, day: Date) -> Bool {
+  not @rain.has((gauges.main, day))
+    and not (gauges.backup is some(backup) and @rain.has((backup, day)))
+}
+
+// Whether this is a real reading from the main gauge, or from the backup when the main one has
+// none.
+pub spec fn Records.support(self, gauges: Gauges, daily: DailyRain) -> Bool {
+  @has(daily.reading)
+    and if daily.is_backup {
+      gauges.backup == daily.reading.gauge and not @rain.has((gauges.main, daily.reading.day))
+    } else {
+      gauges.main == daily.reading.gauge
+    }
+}
+
+fn Records.reading(self, gauge: Text, day: Date) -> Reading? {
+  Reading { gauge, day, rain: try @rain.get((gauge, day)) }
+}
+
+fn Records.daily(self, gauges: Gauges, day: Date) -> DailyRain? {
+  claim (result is none) == @lack(gauges, day)
+  claim if result is some(daily) { daily.reading.day == day and @support(gauges, daily) }
+
+  if @reading(gauges.main, day) is some(reading) { return DailyRain { reading, is_backup: false } }
+  DailyRain { reading: try @reading(try gauges.backup, day), is_backup: true }
+}
+
+pub fn Records.missing_days(self, gauges: Gauges, days: [Date]) -> List<Date> {
+  claim every day: Date { result.has(day) == (days.has(day) and @lack(gauges, day)) }
+
+  days.filter(day => @daily(gauges, day) is none)
+}
+
+// Whether a total has the right reading for each of these days, and adds them up.
+pub spec fn Total.is_true_for(self, records: Records, gauges: Gauges, days: [Date]) -> Bool {
+  @days.size == days.size
+    and @rain.units == @days.sum(daily => daily.reading.rain.units)
+    and every i, daily in @days {
+      daily.reading.day == days[i] and records.support(gauges, daily)
+    }
+}
+
+// Returns none if one of the days is missing.
+pub fn Records.total(self, gauges: Gauges, days: [Date]) -> Total? {
+  claim (result is none) == any day in days { @lack(gauges, day) }
+  claim if result is some(total) { total.is_true_for(self, gauges, days) }
+
+  var total = Total { rain: 0, days: [] }
+  for i, day in days {
+    invariant total.is_true_for(self, gauges, days[..i])
+
+    daily = try @daily(gauges, day)
+    total.rain += daily.reading.rain
+    total.days.push(daily)
+  }
+
+  total
+}
+
+// Returns the wettest run of `length` of these days that has none missing. The earliest wins a tie.
+pub fn Records.wettest(self, gauges: Gauges, days: [Date], length: Size) -> Total? {
+  require 1 <= length <= days.size
+
+  spec starts = days.size - length + 1
+
+  claim if result is some(best) {
+    any start in 0..starts { best.is_true_for(self, gauges, days[start..start + length]) }
+  }
+
+  claim every start in 0..starts {
+    if @total(gauges, days[start..start + length]) is some(other) {
+      result is some(best) and best.rain >= other.rain
+    }
+  }
+
+  var wettest: Total? = none
+  for start in 0..days.size - length + 1 {
+    invariant if wettest is some(best) {
+      any earlier in 0..start {
+        best.is_true_for(self, gauges, days[earlier..earlier + length])
+      }
+    }
+
+    invariant every earlier in 0..start {
+      if @total(gauges, days[earlier..earlier + length]) is some(other) {
+        wettest is some(best) and best.rain >= other.rain
+      }
+    }
+
+    total = @total(gauges, days[start..start + length]) else continue
+    if wettest is some(best) and best.rain >= total.rain { continue }
+    wettest = total
+  }
+
+  wettest
+}
