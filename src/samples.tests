@@ -26,3 +26,5 @@ pub fn readings(gauge: Str, first: Int, amounts: [Rainfall?]) -> List<Reading> {
 
   all
 }
+
+pub const leyte_terms: Str = embed "../examples/leyte.terms"

@@ -1,0 +1,96 @@
+// The text of the terms, as sections of lines, and the numbers and dates in those lines.
+
+import time { Date }
+
+// `line` counts from 1. It's none if the problem is with the terms as a whole.
+pub data TermsError { line: Int?, message: Text }
+
+// A line that isn't blank, without its comment.
+pub data Line { number: Int, words: List<Str> } where words.size >= 1
+
+pub data Section { heading: Line, details: List<Line> }
+
+const byte_order_mark = "\u{feff}"
+
+// Starts a new section at each line that begins with one of the `headings`.
+pub fn sections(text: Str, headings: [Str]) -> List<Section> fails TermsError {
+  var found = List<Section>()
+  for index, raw in text.trim_prefix(byte_order_mark).lines() {
+    words = words_before_comment(raw)
+    if words.is_empty() { continue }
+
+    line = Line { number: index + 1, words }
+    if headings.has(line.keyword()) {
+      found.push(Section { heading: line, details: [] })
+    } else {
+      if found.is_empty() { fail line.unexpected(headings) }
+      found[found.size - 1].details.push(line)
+    }
+  }
+
+  found
+}
+
+// After the first word, only a # that stands alone begins a comment, so a gauge can be Pier #2.
+fn words_before_comment(line: Str) -> List<Str> {
+  if line.trim_start().starts_with("#") { return [] }
+  var words = line.words().list()
+  if words.find("#") is some(at) { words.truncate(at) }
+  words
+}
+
+pub fn Section.allow_only(self, keywords: [Str]) fails TermsError {
+  for line in @details {
+    if not keywords.has(line.keyword()) { fail line.unexpected(keywords) }
+  }
+}
+
+pub fn Section.optional(self, keyword: Str) -> Line? fails TermsError {
+  lines = @details.filter(line => line.keyword() == keyword)
+  if lines.size > 1 {
+    fail lines[1].error("{@heading.text()} already has a `{keyword}` line")
+  }
+
+  lines.first()
+}
+
+pub fn Section.one(self, keyword: Str) -> Line fails TermsError {
+  @optional(keyword) else fail @lacks(keyword)
+}
+
+pub fn Section.at_least_one(self, keyword: Str) -> List<Line> fails TermsError {
+  lines = @details.filter(line => line.keyword() == keyword)
+  if lines.is_empty() { fail @lacks(keyword) }
+  lines
+}
+
+fn Section.lacks(self, keyword: Str) -> TermsError {
+  @heading.error("{@heading.text()} has no `{keyword}` line")
+}
+
+pub fn Line.keyword(self) -> Str { @words[0] }
+pub fn Line.text(self) -> Text { @words.join(" ") }
+
+pub fn Line.error(self, message: Str) -> TermsError { TermsError { line: @number, message } }
+
+pub fn Line.expected(self, example: Str) -> TermsError {
+  @error("expected a line like `{example}`")
+}
+
+fn Line.unexpected(self, keywords: [Str]) -> TermsError {
+  @error("found `{@keyword()}`, but expected one of: {keywords.join(", ")}")
+}
+
+// A name is the rest of the line, after this many words.
+pub fn Line.name_after(self, count: Size) -> Text fails TermsError {
+  if @words.size <= count { fail @error("expected a name after `{@text()}`") }
+  @words[count..].join(" ")
+}
+
+pub fn Line.date(self, word: Str) -> Date fails TermsError {
+  Date.parse(word) else fail @error("`{word}` isn't a date like 2027-06-01")
+}
+
+pub fn Line.decimal<D: Decimal>(self, word: Str) -> D fails TermsError {
+  D.read(word) else fail @error("`{word}` isn't a number in steps of {D.units(1)}")
+}

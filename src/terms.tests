@@ -1,0 +1,95 @@
+import ./samples { leyte_terms }
+
+test "the example compiles to what it says" {
+  terms = Terms.compile(leyte_terms)
+  expect "{terms.season}" == "2027-06-01 to 2027-12-31"
+  expect terms.markets.keys() == ["Tacloban", "Ormoc", "Maasin"]
+  expect terms.markets.get("Ormoc")?.place == Point { east: 675.5, north: 1217 }
+  expect terms.markets.get("Ormoc")?.gauges == Gauges { main: "Ormoc Port", backup: "Kananga" }
+  expect terms.markets.get("Maasin")?.gauges == Gauges { main: "Maasin City", backup: none }
+
+  [typhoon, downpour] = terms.triggers else panic("there are two triggers")
+  expect typhoon.name == "Typhoon" and typhoon.waiting_days == 7
+  :storm(winds) = typhoon.peril else panic("the first is for storms")
+  clause = Clause { share: 60, line: 21, text: "pay 60% within 50 km at 118 km/h" }
+  expect winds.size == 3 and winds[1] == StormTier { clause, distance: 50, wind: 118 }
+
+  expect downpour.name == "Three-day rain" and downpour.waiting_days == 14
+  :rain(3, totals) = downpour.peril else panic("the second totals 3 days")
+  expect totals.map(tier => tier.clause.share) == [20, 40, 75]
+  expect totals.map(tier => tier.total) == [200, 300, 450]
+}
+
+test "a Windows editor's file compiles the same" {
+  saved = "\u{feff}" + leyte_terms.replace("\n", "\r\n").replace("  ", "\t")
+  expect Terms.compile(saved) == Terms.compile(leyte_terms)
+}
+
+test "a name may have accents and a #, and be followed by a comment" {
+  terms = Terms.compile(leyte_terms.replace("Maasin City", "Santo  Niño #2  # by the pier"))
+  expect terms.markets.get("Maasin")?.gauges.main == "Santo Niño #2"
+}
+
+test "a trigger needn't wait" {
+  expect Terms.compile(leyte_terms.replace("wait 7 days", "")).triggers[0].waiting_days == 0
+}
+
+fn problem(text: Str) -> Text {
+  _ = Terms.compile(text) catch e { return "{e.line else 0}: {e.message}" }
+  "it compiled"
+}
+
+// The problem with the example, once a slip has been made in it.
+fn slip(right: Str, wrong: Str) -> Text { problem(leyte_terms.replace(right, wrong)) }
+
+test "terms need one season, a market and a trigger" {
+  expect problem("") == "0: the terms have no season"
+  expect problem("season 2027-06-01 to 2027-06-01") == "0: the terms have no market"
+  expect problem(leyte_terms.cut_text("storm").0) == "0: the terms have no trigger"
+  expect problem(leyte_terms.repeat(2)) == "31: the terms already have a season"
+  expect slip("season", "from")
+    == "2: found `from`, but expected one of: season, market, storm, rain"
+  expect slip("12-31", "05-31") == "2: the season ends before it starts"
+  expect slip("12-31", "11-31") == "2: `2027-11-31` isn't a date like 2027-06-01"
+  expect slip("market Tacloban", "markt Tacloban") == "4: expected a market or a trigger"
+}
+
+test "slips in a market are refused" {
+  expect slip("market Ormoc", "market Tacloban") == "9: there's already a market called Tacloban"
+  expect slip("market Ormoc", "market") == "9: expected a name after `market`"
+  expect slip("gauge Ormoc Port", "") == "9: market Ormoc has no `gauge` line"
+  expect slip("backup Palo", "gauge Palo") == "7: market Tacloban already has a `gauge` line"
+  expect slip("backup Palo", "spare Palo")
+    == "7: found `spare`, but expected one of: at, gauge, backup"
+  expect slip("Kananga", "Ormoc Port") == "12: a gauge can't be its own backup"
+  expect slip("718 km", "718 mi") == "5: expected a line like `at 718 km east 1244 km north`"
+  expect slip("718", "718000") == "5: the map runs from -10000 to 10000 km"
+  expect slip("718", "718.0001") == "5: `718.0001` isn't a number in steps of 0.001"
+}
+
+test "slips in a trigger are refused" {
+  expect slip("Three-day rain", "Typhoon") == "24: there's already a trigger called Typhoon"
+  expect slip("storm trigger", "storm") == "18: expected a line like `storm trigger NAME`"
+  expect slip("7 days", "-7 days") == "19: `wait` needs a whole number of days"
+  expect slip("7 days", "7 weeks") == "19: expected a line like `wait 3 days`"
+  expect slip("wait 7", "total 7") == "19: found `total`, but expected one of: wait, pay"
+  expect slip("total 3 days", "") == "24: rain trigger Three-day rain has no `total` line"
+  expect slip("total 3", "total 0") == "26: a total needs at least 1 day"
+  expect slip("pay", "# pay") == "18: storm trigger Typhoon has no `pay` line"
+}
+
+test "slips in a tier are refused" {
+  expect slip("25%", "25") == "20: `25` isn't a share like 25%"
+  expect slip("25%", each("0%", "100.01%")) == "20: a share has to be over 0% and at most 100%"
+  expect slip("100 km", "0 km") == "20: the distance has to be more than 0 km"
+  expect slip("89", "890") == "20: the wind has to be from 0 to 500 km/h"
+  expect slip("89 km/h", "89 kt") == "20: expected a line like `pay 25% within 100 km at 89 km/h`"
+  expect slip("200 mm", "0 mm") == "27: the rainfall has to be more than 0 mm"
+  expect slip("200 mm", "8 in") == "27: expected a line like `pay 20% at 200 mm`"
+}
+
+test "a tier that pays no more for worse weather is refused" {
+  expect slip("100%", "10%").starts_with("22: this tier adds nothing, since line 20 ")
+  expect slip("450 mm", "45 mm").starts_with("27: this tier adds nothing, since line 29 ")
+  expect slip("60% within 50 km at 118", "25% within 50 km at 62") == "it compiled"
+}
