@@ -24,6 +24,8 @@ pub fn Days.overlaps(self, other: Days) -> Bool {
   @has(other.first.day_number()) or other.has(@first.day_number())
 }
 
+pub fn Days.dates(self) -> List<Date> { @first.through(@last) }
+
 pub fn Days.seconds(self) -> Seconds {
   Seconds {
     first: @first.day_number() * seconds_per_day - utc_offset,

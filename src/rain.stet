@@ -93,14 +93,30 @@ pub spec fn Total.is_true_for(self, records: Records, gauges: Gauges, days: [Dat
     }
 }
 
+// The rain of these days in hundredths of a millimeter, unless one of them is missing.
+spec fn Records.sum(self, gauges: Gauges, days: [Date]) -> Int? {
+  if days.any(day => @lack(gauges, day)) { return none }
+  days.sum(day => @counted(gauges, day))
+}
+
+spec fn Records.counted(self, gauges: Gauges, day: Date) -> Int {
+  if @rain.get((gauges.main, day)) is some(rain) { return rain.units }
+  if gauges.backup is some(backup) and @rain.get((backup, day)) is some(rain) {
+    rain.units
+  } else {
+    0
+  }
+}
+
 // Returns none if one of the days is missing.
 pub fn Records.total(self, gauges: Gauges, days: [Date]) -> Total? {
-  claim (result is none) == any day in days { @lack(gauges, day) }
+  claim result?.rain.units == @sum(gauges, days)
   claim if result is some(total) { total.is_true_for(self, gauges, days) }
 
   var total = Total { rain: 0, days: [] }
   for i, day in days {
     invariant total.is_true_for(self, gauges, days[..i])
+    invariant total.rain.units == days[..i].sum(done => @counted(gauges, done))
 
     daily = try @daily(gauges, day)
     total.rain += daily.reading.rain
@@ -110,33 +126,45 @@ pub fn Records.total(self, gauges: Gauges, days: [Date]) -> Total? {
   total
 }
 
+// Whether some run of `length` of these days has none missing, and at least this much rain.
+pub spec fn Records.reach(
+  self,
+  gauges: Gauges,
+  days: [Date],
+  length: Int,
+  rain: Millimeters,
+) -> Bool {
+  length >= 1 and any start in 0..days.size - length + 1 {
+    @sum(gauges, days[start..start + length]) is some(sum) and sum >= rain.units
+  }
+}
+
 // Returns the wettest run of `length` of these days that has none missing. The earliest wins a tie.
 pub fn Records.wettest(self, gauges: Gauges, days: [Date], length: Size) -> Total? {
   require 1 <= length <= days.size
 
-  spec starts = days.size - length + 1
-
   claim if result is some(best) {
-    any start in 0..starts { best.is_true_for(self, gauges, days[start..start + length]) }
+    any start in 0..days.size - length + 1 {
+      best.is_true_for(self, gauges, days[start..start + length])
+    }
   }
 
-  claim every start in 0..starts {
-    if @total(gauges, days[start..start + length]) is some(other) {
-      result is some(best) and best.rain >= other.rain
-    }
+  claim every rain: Millimeters {
+    @reach(gauges, days, length, rain) == (result is some(best) and best.rain >= rain)
   }
 
   var wettest: Total? = none
   for start in 0..days.size - length + 1 {
     invariant if wettest is some(best) {
       any earlier in 0..start {
-        best.is_true_for(self, gauges, days[earlier..earlier + length])
+        run = days[earlier..earlier + length]
+        best.is_true_for(self, gauges, run) and @sum(gauges, run) == best.rain.units
       }
     }
 
     invariant every earlier in 0..start {
-      if @total(gauges, days[earlier..earlier + length]) is some(other) {
-        wettest is some(best) and best.rain >= other.rain
+      if @sum(gauges, days[earlier..earlier + length]) is some(sum) {
+        wettest is some(best) and best.rain.units >= sum
       }
     }
 

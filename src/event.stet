@@ -1,0 +1,23 @@
+// One spell of severe weather, as the association declared it.
+
+import ./calendar { Days }
+import ./leg { Fix }
+import ./rain { Reading, Records }
+import ./track { Track }
+
+// Weather outside `days` doesn't count, so the track and the records may run past them.
+pub type Event {
+  pub readonly id: Text,
+  pub readonly days: Days,
+  pub readonly track: Track,
+  pub readonly records: Records,
+}
+
+pub data EventError { message: Text }
+
+export fn Event.new(id: Str, days: Days, track: [Fix], rain: [Reading]) -> Event fails EventError {
+  if id.is_blank() { fail EventError { message: "an event needs an id" } }
+  (Event { id, days, track: Track(track), records: Records(rain) }) catch conflict {
+    fail EventError { message: "{conflict}" }
+  }
+}

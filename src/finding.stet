@@ -1,0 +1,170 @@
+// Decides one trigger, for one market and one member.
+
+import time { Date }
+import ./calendar { Days }
+import ./event { Event }
+import ./leg { Approach }
+import ./money { Share }
+import ./rain { Total }
+import ./terms { Clause, Market, Peril, RainTier, RunLength, StormTier, Trigger }
+
+// `not_covered` means that the whole event was outside the season, or before the wait had ended.
+// `undecided` means that missing rainfall could still raise what the trigger pays.
+pub type Status = not_covered | not_met | met | undecided
+
+pub type Measurement = storm(Approach) | rain(Total)
+
+pub data Finding {
+  trigger: Text,
+  status: Status,
+  days: Days?,  // The days of the event that counted.
+  outcome: Outcome,
+}
+
+pub data Outcome {
+  tier: Clause? = none,              // The highest tier that was met.
+  measurement: Measurement? = none,  // What met it, or else the nearest that the weather came.
+  missing_days: List<Date> = [],
+  possible_share: Share = 0,  // The most that it could pay once the missing days are known.
+}
+
+pub fn Outcome.share(self) -> Share { @tier?.share else 0 }
+
+// Returns the days of an event that are in the season, and after the trigger's waiting period.
+pub fn covered_days(trigger: Trigger, season: Days, cover_starts: Date, event: Days) -> Days? {
+  claim every day: Int {
+    (result is some(days) and days.has(day))
+      == (event.has(day)
+        and season.has(day)
+        and day >= cover_starts.day_number() + trigger.waiting_days)
+  }
+
+  last = min(event.last.day_number(), season.last.day_number())
+  if last - cover_starts.day_number() < trigger.waiting_days { return none }
+  first = max(
+    max(event.first.day_number(), season.first.day_number()),
+    cover_starts.day_number() + trigger.waiting_days,
+  )
+  if first > last { return none }
+  Days { first: Date.from_day_number(first), last: Date.from_day_number(last) }
+}
+
+// Whether the weather of these days met a tier that pays this share.
+pub spec fn earns(peril: Peril, market: Market, event: Event, days: Days, share: Share) -> Bool {
+  match peril {
+    :storm(tiers) => any tier in tiers {
+      tier.clause.share == share
+        and event.track.strikes(market.place, tier.distance.units, tier.wind, days.seconds())
+    }
+    :rain(length, tiers) => any tier in tiers {
+      dates = days.dates()
+      tier.clause.share == share
+        and event.records.reach(market.gauges, dates, min(length, dates.size), tier.total)
+    }
+  }
+}
+
+// Whether an outcome's tier is one of the peril's, and its measurement meets that tier.
+pub spec fn Outcome.has_evidence(self, peril: Peril) -> Bool {
+  match peril {
+    :storm(tiers) => @measurement is some(:storm(seen)) and any tier in tiers {
+      @tier == tier.clause and seen.distance <= tier.distance and seen.wind >= tier.wind
+    }
+    :rain(_, tiers) => @measurement is some(:rain(seen))
+      and any tier in tiers { @tier == tier.clause and seen.rain >= tier.total }
+  }
+}
+
+// Whether a measurement is what the event's own records give for this market, within these days.
+pub spec fn Measurement.is_true_for(self, market: Market, event: Event, days: Days) -> Bool {
+  match self {
+    :storm(seen) => event.track.legs.has(seen.leg)
+      and seen.is_true_for(market.place)
+      and days.seconds().has(seen.at)
+    :rain(seen) => any start in 0..days.dates().size - seen.days.size + 1 {
+      seen.is_true_for(event.records, market.gauges, days.dates()[start..start + seen.days.size])
+    }
+  }
+}
+
+pub fn decide(trigger: Trigger, market: Market, event: Event, covered: Days?) -> Finding {
+  claim result.trigger == trigger.name and result.days == covered
+  claim if result.outcome.tier is some(tier) {
+    covered is some(days)
+      and earns(trigger.peril, market, event, days, tier.share)
+      and result.outcome.has_evidence(trigger.peril)
+  }
+
+  claim every share: Share {
+    if covered is some(days) and earns(trigger.peril, market, event, days, share) {
+      result.outcome.share() >= share
+    }
+  }
+
+  claim if result.outcome.measurement is some(measurement) {
+    covered is some(days) and measurement.is_true_for(market, event, days)
+  }
+
+  claim (result.status is :undecided)
+    == (covered is some(days)
+      and trigger.peril is :rain(_, tiers)
+      and days.dates().any(day => event.records.lack(market.gauges, day))
+      and tiers.any(tier => tier.clause.share > result.outcome.share()))
+
+  days = covered else return Finding {
+    trigger: trigger.name,
+    status: :not_covered,
+    days: none,
+    outcome: Outcome {},
+  }
+
+  outcome = match trigger.peril {
+    :storm(tiers) => storm_outcome(tiers, market, event, days)
+    :rain(length, tiers) => rain_outcome(tiers, length, market, event, days)
+  }
+
+  Finding { trigger: trigger.name, status: outcome.status(), days, outcome }
+}
+
+fn Outcome.status(self) -> Status {
+  if @possible_share > @share() { return :undecided }
+  if @tier is none { :not_met } else { :met }
+}
+
+fn storm_outcome(tiers: [StormTier], market: Market, event: Event, days: Days) -> Outcome {
+  met = tiers.filter(tier => {
+    event.track.closest(market.place, tier.wind, days.seconds()) is some(seen)
+      and seen.distance <= tier.distance
+  })
+
+  highest = met.max_by(tier => tier.clause.share)
+  closest = event.track.closest(market.place, highest?.wind else 0, days.seconds())
+  Outcome {
+    tier: highest?.clause,
+    measurement: closest.map(seen => Measurement.storm(seen)),
+    possible_share: highest?.clause.share else 0,
+  }
+}
+
+fn rain_outcome(
+  tiers: [RainTier],
+  length: RunLength,
+  market: Market,
+  event: Event,
+  days: Days,
+) -> Outcome {
+  // Rain that meets a tier in fewer days than the terms allow still meets it.
+  dates = days.dates()
+  wettest = event.records.wettest(market.gauges, dates, min(length, dates.size))
+  met = tiers.filter(tier => wettest is some(seen) and seen.rain >= tier.total)
+  highest = met.max_by(tier => tier.clause.share)
+
+  missing_days = event.records.missing_days(market.gauges, dates)
+  possible = if missing_days.is_empty() { highest } else { tiers.max_by(tier => tier.clause.share) }
+  Outcome {
+    tier: highest?.clause,
+    measurement: wettest.map(seen => Measurement.rain(seen)),
+    missing_days,
+    possible_share: possible?.clause.share else 0,
+  }
+}
