@@ -1,1 +1,82 @@
 // Compiles weather-based insurance terms, and works out what an event pays a member.
+//
+// The exports are `Terms.compile`, `Event.new` and `settle`. go/ wraps them for the service.
+
+import ./src/cover { Cover, CoverError }
+import ./src/event { Event }
+import ./src/finding { Finding, covered_days, decide, earns }
+import ./src/money { Amount, Share }
+import ./src/terms { Market, Terms, Trigger }
+
+pub data Settlement {
+  payout: Amount,  // What to send now.
+  earned: Amount,  // What the highest tier is worth, before earlier payments are counted.
+  undecided: Amount,  // The most that missing rainfall could add to the payout.
+  cover_left: Amount,  // What is left once the payout has been sent.
+  findings: List<Finding>,  // One for each trigger, in the order of the terms.
+  deciding: Size?,  // Which finding has the highest tier, if any has one. The first wins a tie.
+}
+
+// Whether the event met a tier that pays this share, at the member's market and on covered days.
+pub spec fn qualifies(terms: Terms, event: Event, cover: Cover, share: Share) -> Bool {
+  terms.markets.get(cover.market) is some(market) and any trigger in terms.triggers {
+    covered_days(trigger, terms.season, cover.starts, event.days) is some(days)
+      and earns(trigger.peril, market, event, days, share)
+  }
+}
+
+// A share of the cover, in centavos.
+pub spec fn worth(cover: Cover, share: Share) -> Int { cover.amount.units * share.units / 10_000 }
+
+export fn settle(terms: Terms, event: Event, cover: Cover) -> Settlement fails CoverError {
+  claim succeeds == (terms.markets.has(cover.market) and cover.is_consistent(terms.season, event))
+
+  // A season's payouts never exceed the cover.
+  claim if succeeds {
+    cover.paid() + result.payout.units + result.cover_left.units == cover.amount.units
+  }
+
+  // The event is paid what it earned and no more, unless the cover runs out first.
+  claim if succeeds {
+    for_event = cover.paid_for(event) + result.payout.units
+    (result.payout == 0 or for_event <= result.earned.units)
+      and (result.cover_left == 0 or for_event >= result.earned.units)
+  }
+
+  // What it earned is its highest tier, and the deciding finding has the evidence for that.
+  claim if succeeds {
+    every share: Share {
+      if qualifies(terms, event, cover, share) { result.earned.units >= worth(cover, share) }
+    }
+  }
+
+  claim if succeeds {
+    if result.deciding is some(at) {
+      outcome = result.findings[at].outcome
+      qualifies(terms, event, cover, outcome.share())
+        and result.earned.units == worth(cover, outcome.share())
+        and outcome.has_evidence(terms.triggers[at].peril)
+    } else {
+      result.earned == 0
+    }
+  }
+
+  market = terms.markets.get(cover.market)
+    else fail CoverError { message: "the terms have no market called {cover.market}" }
+  account = cover.account(terms.season, event)
+  findings = terms.triggers.map(trigger => {
+    decide(trigger, market, event, covered_days(trigger, terms.season, cover.starts, event.days))
+  })
+
+  share = findings.map(found => found.outcome.share()).max() else 0
+  possible_share = findings.map(found => found.outcome.possible_share).max() else 0
+  payout = account.due(share)
+  Settlement {
+    payout,
+    earned: account.earned(share),
+    undecided: account.due(possible_share) - payout,
+    cover_left: account.cover - account.paid_in_season - payout,
+    deciding: findings.find_where(found => found.outcome.tier?.share == share),
+    findings,
+  }
+}

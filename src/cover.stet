@@ -1,0 +1,72 @@
+// A member's cover for one season, with what it has paid so far. The caller keeps these.
+
+import time { Date }
+import ./calendar { Days }
+import ./event { Event }
+import ./money { Account, Amount }
+
+pub data Cover { market: Text, amount: Amount, starts: Date, payments: List<Payment> }
+
+// An earlier payout, with the id and the days of its event.
+pub data Payment { event: Text, days: Days, amount: Amount }
+
+pub data CoverError { message: Text }
+
+// These two are in centavos.
+pub spec fn Cover.paid(self) -> Int { @payments.sum(payment => payment.amount.units) }
+
+pub spec fn Cover.paid_for(self, event: Event) -> Int { total_for(@payments, event) }
+
+spec fn total_for(payments: [Payment], event: Event) -> Int {
+  payments.sum(payment => if payment.event == event.id { payment.amount.units } else { 0 })
+}
+
+// Whether the payments fit the cover and the season, and agree with the event about its days.
+pub spec fn Cover.is_consistent(self, season: Days, event: Event) -> Bool {
+  @paid() <= @amount.units and every payment in @payments {
+    payment.amount == 0
+      or (payment.days.overlaps(season)
+        and (payment.event == event.id) == payment.days.overlaps(event.days))
+  }
+}
+
+pub fn Cover.account(self, season: Days, event: Event) -> Account fails CoverError {
+  claim succeeds == @is_consistent(season, event)
+  claim if succeeds {
+    result.cover == @amount
+      and result.paid_in_season.units == @paid()
+      and result.paid_for_event.units == @paid_for(event)
+  }
+
+  var in_season: Amount = 0, for_event: Amount = 0
+  for i, payment in @payments {
+    invariant in_season.units == @payments[..i].sum(earlier => earlier.amount.units)
+    invariant for_event.units == total_for(@payments[..i], event)
+
+    if payment.amount > 0 and payment.conflict(season, event) is some(message) {
+      fail CoverError { message }
+    }
+
+    if payment.amount > @amount - in_season {
+      fail CoverError { message: "the payments add up to more than the cover of {@amount}" }
+    }
+
+    in_season += payment.amount
+    if payment.event == event.id { for_event += payment.amount }
+  }
+
+  Account { cover: @amount, paid_in_season: in_season, paid_for_event: for_event }
+}
+
+// Carrying on after one of these would pay for the same weather twice, or hold back what is due.
+fn Payment.conflict(self, season: Days, event: Event) -> Text? {
+  if not @days.overlaps(season) {
+    return "the payment for {@event} ({@days}) is from another season"
+  }
+
+  match (@event == event.id, @days.overlaps(event.days)) {
+    (true, false) => "{@event} was paid for other days ({@days}), so this event needs its own id"
+    (false, true) => "{event.id} shares a day with {@event} ({@days}), which was already paid"
+    (true, true) | (false, false) => none
+  }
+}

@@ -1,0 +1,93 @@
+import ./src/cover { Payment }
+import ./src/leg { Fix }
+import ./src/rain { Rainfall }
+import ./src/samples { fix_at, leyte_terms, november, november_days, readings }
+
+const leyte = Terms.compile(leyte_terms) catch e { panic("{e.message}") }
+
+// It passes 30 km north of Tacloban on the 20th, which meets the 60% tier there.
+fn typhoon_track() -> List<Fix> {
+  [fix_at(20, 0, 1018, 1274, 150), fix_at(21, 0, 418, 1274, 150)]
+}
+
+fn amihan(track: [Fix], rain: [Rainfall?]) -> Event {
+  Event("Amihan", november_days(19, 21), track, readings("Tacloban Airport", 19, rain))
+}
+
+fn member(payments: [Payment] = []) -> Cover {
+  Cover { market: "Tacloban", amount: 10_000, starts: november(1), payments }
+}
+
+fn paid(event: Str, first: Int, last: Int, amount: Amount) -> Payment {
+  Payment { event, days: november_days(first, last), amount }
+}
+
+test "wind and rain in one event pay only the higher tier" {
+  windier = settle(leyte, amihan(typhoon_track(), [100, 100, 100]), member())
+  expect windier.payout == 6000 and windier.deciding == 0 and windier.cover_left == 4000
+
+  wetter = settle(leyte, amihan(typhoon_track(), [100, 300, 100]), member())
+  expect wetter.payout == 7500 and wetter.deciding == 1
+}
+
+test "the first trigger decides a tie" {
+  tied = Terms.compile(leyte_terms.replace("75%", "60%"))
+  settlement = settle(tied, amihan(typhoon_track(), [100, 300, 100]), member())
+  expect settlement.payout == 6000 and settlement.deciding == 0
+}
+
+test "each market is measured from its own place" {
+  (market, payout) = each(("Tacloban", 6000), ("Ormoc", 2500), ("Maasin", 0))
+  settlement = settle(leyte, amihan(typhoon_track(), []), Cover { ..member(), market })
+  expect settlement.payout == Amount(payout)
+  expect (settlement.deciding is none) == (payout == 0)
+}
+
+test "the storm pays while the rain is undecided, and a late reading pays the difference once" {
+  early = settle(leyte, amihan(typhoon_track(), [100, none, 100]), member())
+  expect early.payout == 6000 and early.undecided == 1500
+
+  complete = amihan(typhoon_track(), [100, 300, 100])
+  first = paid("Amihan", 19, 20, 6000)
+  late = settle(leyte, complete, member([first]))
+  expect late.payout == 1500 and late.earned == 7500 and late.undecided == 0
+  expect settle(leyte, complete, member([first, paid("Amihan", 19, 21, 1500)])).payout == 0
+}
+
+test "the cover limits both the payout and what is undecided" {
+  settlement = settle(leyte, amihan(typhoon_track(), []), member([paid("Bagwis", 22, 25, 9999.99)]))
+  expect settlement.payout == 0.01 and settlement.earned == 6000
+  expect settlement.undecided == 0 and settlement.cover_left == 0
+}
+
+test "each trigger has its own waiting period" {
+  (joined, payout) = each((5, 7500), (6, 6000), (13, 6000), (14, 0), (30, 0))
+  cover = Cover { ..member(), starts: november(joined) }
+  expect settle(leyte, amihan(typhoon_track(), [100, 300, 100]), cover).payout == Amount(payout)
+}
+
+fn refusal(cover: Cover) -> Text {
+  event = amihan([], [])
+  _ = settle(leyte, event, cover) catch e { return e.message }
+  "it was settled"
+}
+
+test "a cover that can't be settled safely is refused" {
+  expect refusal(Cover { ..member(), market: "Cebu" }) == "the terms have no market called Cebu"
+  expect refusal(member([paid("A", 1, 2, 10_000), paid("B", 3, 4, 0.01)]))
+    == "the payments add up to more than the cover of 10000.00"
+  expect refusal(member([paid("Habagat", 15, 19, 2000)]))
+    == "Amihan shares a day with Habagat (2027-11-15 to 2027-11-19), which was already paid"
+  expect refusal(member([paid("Amihan", 1, 2, 2000)]))
+    == "Amihan was paid for other days (2027-11-01 to 2027-11-02), so this event needs its own id"
+
+  var last_year = paid("Bagwis", 1, 2, 2000)
+  last_year.days.first.year = 2026
+  last_year.days.last.year = 2026
+  expect refusal(member([last_year]))
+    == "the payment for Bagwis (2026-11-01 to 2026-11-02) is from another season"
+}
+
+test "an event that paid nothing doesn't stand in another's way" {
+  expect refusal(member([paid("Habagat", 15, 19, 0)])) == "it was settled"
+}
