@@ -1,0 +1,2 @@
+#include "lib/typhoon_rt.c"
+#include "lib/typhoon_try.c"

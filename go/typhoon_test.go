@@ -1,0 +1,88 @@
+package typhoon
+
+import (
+	"errors"
+	"os"
+	"reflect"
+	"strings"
+	"testing"
+	"time"
+)
+
+func must[T any](value T, err error) T {
+	if err != nil {
+		panic(err)
+	}
+	return value
+}
+
+func expectEqual[T any](t *testing.T, got, want T) {
+	t.Helper()
+	if !reflect.DeepEqual(got, want) {
+		t.Errorf("got %+v, want %+v", got, want)
+	}
+}
+
+func expectError[E error](t *testing.T, err error, part string) {
+	t.Helper()
+	var typed E
+	if !errors.As(err, &typed) || !strings.Contains(err.Error(), part) {
+		t.Errorf("got %T %q, want a %T with %q", err, err, typed, part)
+	}
+}
+
+func november(day int) Date { return Date{2027, time.November, day} }
+
+func hour(day, hour int) time.Time {
+	return time.Date(2027, time.November, day, hour, 0, 0, 0, PhilippineTime)
+}
+
+var amihanDays = Days{november(19), november(21)}
+
+func leyteText() string { return string(must(os.ReadFile("../examples/leyte.terms"))) }
+
+func TestCompileSaysWhichLineIsWrong(t *testing.T) {
+	must(Compile(leyteText()))
+
+	_, err := Compile(strings.Replace(leyteText(), "25%", "25", 1))
+	expectError[*TermsError](t, err, "line 20: `25` isn't a share")
+	_, err = Compile("")
+	expectEqual[error](t, err, &TermsError{Message: "the terms have no season"})
+	_, err = Compile("market Para\xf1aque")
+	expectError[*TermsError](t, err, "UTF-8")
+}
+
+func TestBadRecordsAreRefused(t *testing.T) {
+	track := func(fixes ...Fix) error {
+		_, err := NewEvent("Amihan", amihanDays, fixes, nil)
+		return err
+	}
+	rain := func(readings ...Reading) error {
+		_, err := NewEvent("Amihan", amihanDays, nil, readings)
+		return err
+	}
+	noon, day := hour(20, 12), november(20)
+
+	expectEqual(t, track(Fix{noon, 10_000 * Kilometer, -10_000 * Kilometer, 500 * KPH}), nil)
+	expectError[*EventError](t, track(Fix{}), "track[0] has no time")
+	expectError[*EventError](t, track(Fix{At: noon}, Fix{At: noon, East: Meter}), "two different fixes")
+	expectError[*StoppedError](t, track(Fix{At: noon, Wind: 999 * KPH}), "valid Wind")
+	expectError[*StoppedError](t, track(Fix{At: noon, East: 10_001 * Kilometer}), "valid Coordinate")
+
+	expectEqual(t, rain(Reading{"Palo", day, 5000 * Millimeter}), nil)
+	expectError[*EventError](t, rain(Reading{"Palo", day, 0}, Reading{"Palo", day, 1}), "gauge Palo")
+	expectError[*StoppedError](t, rain(Reading{"Palo", day, -999 * Millimeter}), "valid Rainfall")
+	expectError[*StoppedError](t, rain(Reading{"Palo", day, 9999 * Millimeter}), "valid Rainfall")
+	expectError[*StoppedError](t, rain(Reading{"Palo", november(31), 0}), "valid Date")
+
+	_, err := NewEvent("Amihan", Days{november(21), november(19)}, nil, nil)
+	expectError[*StoppedError](t, err, "valid Days")
+}
+
+func TestQuantitiesPrintExactly(t *testing.T) {
+	expectEqual(t, (2500*Peso + 5*Centavo).String(), "PHP 2500.05")
+	expectEqual(t, (-500 * Meter).String(), "-0.5 km")
+	expectEqual(t, (100 * KPH).String(), "100 km/h")
+	expectEqual(t, Rainfall(0).String(), "0 mm")
+	expectEqual(t, Share(1250).String(), "12.5%")
+}
