@@ -3,7 +3,10 @@ package typhoon
 // #include "library.h"
 import "C"
 
-import "unsafe"
+import (
+	"time"
+	"unsafe"
+)
 
 // These turn Go's values into the library's.
 
@@ -27,8 +30,94 @@ func (l *loan) reading(r Reading) C.typhoon_Reading {
 	return C.typhoon_Reading{gauge: l.text(r.Gauge), day: r.Day.toC(), rain: C.int64_t(r.Rain)}
 }
 
+func (l *loan) payment(p Payment) C.typhoon_Payment {
+	return C.typhoon_Payment{event: l.text(p.Event), days: p.Days.toC(), amount: C.int64_t(p.Amount)}
+}
+
+func (l *loan) cover(c Cover) *C.typhoon_Cover {
+	var payments C.typhoon_PaymentList
+	payments.data, payments.size = lend(l, convert(c.Payments, l.payment))
+	return &C.typhoon_Cover{
+		market:   l.text(c.Market),
+		amount:   C.int64_t(c.Amount),
+		starts:   c.Starts.toC(),
+		payments: payments,
+	}
+}
+
 // These copy the library's values into Go's memory.
 
 func textFromC(t C.typhoon_Text) string {
 	return string(unsafe.Slice((*byte)(unsafe.Pointer(t.data)), t.size))
+}
+
+func dateFromC(d C.typhoon_Date) Date { return Date{int(d.year), time.Month(d.month), int(d.day)} }
+
+func timeFromC(seconds C.int64_t) time.Time { return time.Unix(int64(seconds), 0).In(PhilippineTime) }
+
+func fixFromC(f C.typhoon_Fix) Fix {
+	return Fix{timeFromC(f.at), Distance(f.center.east), Distance(f.center.north), Wind(f.wind)}
+}
+
+func approachFromC(a *C.typhoon_Approach) *Approach {
+	return &Approach{
+		At:       timeFromC(a.at),
+		Distance: Distance(a.distance),
+		Wind:     Wind(a.wind),
+		From:     fixFromC(a.leg.from),
+		To:       fixFromC(a.leg.to),
+	}
+}
+
+func dailyRainFromC(d C.typhoon_DailyRain) DailyRain {
+	reading := Reading{textFromC(d.reading.gauge), dateFromC(d.reading.day), Rainfall(d.reading.rain)}
+	return DailyRain{reading, bool(d.is_backup)}
+}
+
+func totalFromC(t *C.typhoon_Total) *RainTotal {
+	return &RainTotal{Rainfall(t.rain), convert(unsafe.Slice(t.days.data, t.days.size), dailyRainFromC)}
+}
+
+var statuses = [...]Status{
+	C.typhoon_Status_not_covered: NotCovered,
+	C.typhoon_Status_not_met:     NotMet,
+	C.typhoon_Status_met:         Met,
+	C.typhoon_Status_undecided:   Undecided,
+}
+
+func findingFromC(f C.typhoon_Finding) Finding {
+	finding := Finding{Trigger: textFromC(f.trigger), Status: statuses[f.status]}
+	if f.days.is_some {
+		finding.Days = &Days{dateFromC(f.days.value.first), dateFromC(f.days.value.last)}
+	}
+	if f.outcome.tier.is_some {
+		tier := f.outcome.tier.value
+		finding.Tier = &Tier{Share(tier.share), int(tier.line), textFromC(tier.text)}
+	}
+	if f.outcome.measurement.is_some {
+		switch measurement := &f.outcome.measurement.value; measurement.kind {
+		case C.typhoon_Measurement_storm:
+			finding.Storm = approachFromC(member[C.typhoon_Approach](&measurement.anon0))
+		case C.typhoon_Measurement_rain:
+			finding.Rain = totalFromC(member[C.typhoon_Total](&measurement.anon0))
+		}
+	}
+	if missing := f.outcome.missing_days; missing.size > 0 {
+		finding.MissingDays = convert(unsafe.Slice(missing.data, missing.size), dateFromC)
+	}
+	return finding
+}
+
+func settlementFromC(s *C.typhoon_Settlement) Settlement {
+	settlement := Settlement{
+		Payout:    Money(s.payout),
+		Earned:    Money(s.earned),
+		Undecided: Money(s.undecided),
+		CoverLeft: Money(s.cover_left),
+		Findings:  convert(unsafe.Slice(s.findings.data, s.findings.size), findingFromC),
+	}
+	if s.deciding.is_some {
+		settlement.Deciding = &settlement.Findings[s.deciding.value]
+	}
+	return settlement
 }

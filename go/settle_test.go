@@ -1,0 +1,156 @@
+package typhoon
+
+import (
+	"fmt"
+	"runtime"
+	"sync"
+	"testing"
+	"time"
+)
+
+// It passes 30 km north of Tacloban at noon, though both fixes are 300 km away.
+var amihanTrack = []Fix{
+	{hour(20, 0), 1018 * Kilometer, 1274 * Kilometer, 160 * KPH},
+	{hour(21, 0), 418 * Kilometer, 1274 * Kilometer, 140 * KPH},
+}
+
+var amihanRain = []Reading{
+	{"Tacloban Airport", november(19), 100 * Millimeter},
+	{"Palo", november(20), 30025},
+	{"Tacloban Airport", november(21), 60 * Millimeter},
+}
+
+func leyte() *Terms { return must(Compile(leyteText())) }
+
+func amihan(rain []Reading) *Event { return must(NewEvent("Amihan", amihanDays, amihanTrack, rain)) }
+
+func vendor(payments ...Payment) Cover {
+	return Cover{Market: "Tacloban", Amount: 10_000 * Peso, Starts: november(1), Payments: payments}
+}
+
+func TestSettlementHasAllOfItsEvidence(t *testing.T) {
+	storm := Finding{
+		Trigger: "Typhoon",
+		Status:  Met,
+		Days:    &amihanDays,
+		Tier:    &Tier{60 * Percent, 21, "pay 60% within 50 km at 118 km/h"},
+		Storm:   &Approach{hour(20, 12), 30 * Kilometer, 150 * KPH, amihanTrack[0], amihanTrack[1]},
+	}
+	used := []DailyRain{{amihanRain[0], false}, {amihanRain[1], true}, {amihanRain[2], false}}
+	rain := Finding{
+		Trigger: "Three-day rain",
+		Status:  Met,
+		Days:    &amihanDays,
+		Tier:    &Tier{75 * Percent, 29, "pay 75% at 450 mm"},
+		Rain:    &RainTotal{46025, used},
+	}
+	expectEqual(t, must(leyte().Settle(amihan(amihanRain), vendor())), Settlement{
+		Payout:    7500 * Peso,
+		Earned:    7500 * Peso,
+		CoverLeft: 2500 * Peso,
+		Findings:  []Finding{storm, rain},
+		Deciding:  &rain,
+	})
+}
+
+func TestLateRainPaysTheDifferenceOnce(t *testing.T) {
+	early := must(leyte().Settle(amihan(amihanRain[:1]), vendor()))
+	expectEqual(t, early.Payout, 6000*Peso)
+	expectEqual(t, early.Undecided, 1500*Peso)
+	expectEqual(t, early.Findings[1].Status, Undecided)
+	expectEqual(t, early.Findings[1].MissingDays, []Date{november(20), november(21)})
+
+	cover := vendor(Payment{"Amihan", amihanDays, early.Payout})
+	late := must(leyte().Settle(amihan(amihanRain), cover))
+	expectEqual(t, late.Payout, 1500*Peso)
+	expectEqual(t, late.Earned, 7500*Peso)
+
+	cover.Payments = append(cover.Payments, Payment{"Amihan", amihanDays, late.Payout})
+	expectEqual(t, must(leyte().Settle(amihan(amihanRain), cover)).Payout, 0)
+}
+
+func TestTheLastCentavoOfTheCover(t *testing.T) {
+	cover := vendor(Payment{"Habagat", Days{november(15), november(18)}, 10_000*Peso - Centavo})
+	expectEqual(t, must(leyte().Settle(amihan(amihanRain), cover)).Payout, Centavo)
+}
+
+func TestANewMemberIsStillWaiting(t *testing.T) {
+	cover := vendor()
+	cover.Starts = november(15)
+	expectEqual(t, must(leyte().Settle(amihan(amihanRain), cover)), Settlement{
+		CoverLeft: cover.Amount,
+		Findings: []Finding{
+			{Trigger: "Typhoon", Status: NotCovered},
+			{Trigger: "Three-day rain", Status: NotCovered},
+		},
+	})
+}
+
+func TestBadCoversAreRefused(t *testing.T) {
+	settle := func(cover Cover) error {
+		_, err := leyte().Settle(amihan(nil), cover)
+		return err
+	}
+	expectError[*CoverError](t, settle(Cover{Starts: november(1)}), "no market")
+	expectError[*CoverError](t, settle(vendor(Payment{"amihan", amihanDays, Peso})), "shares a day")
+	expectError[*StoppedError](t, settle(vendor(Payment{"Amihan", amihanDays, -Peso})), "valid Amount")
+
+	// A forgotten start mustn't skip the waiting period.
+	expectError[*StoppedError](t, settle(Cover{Market: "Tacloban", Amount: Peso}), "valid Month")
+}
+
+// Calls that stop, and events that are collected, mustn't disturb what the others are reading.
+func TestGoroutinesShareTermsAndAnEvent(t *testing.T) {
+	terms, shared := leyte(), amihan(amihanRain)
+	want := must(terms.Settle(shared, vendor()))
+	var group sync.WaitGroup
+	for range 8 {
+		group.Add(1)
+		go func() {
+			defer group.Done()
+			for i := range 500 {
+				_, err := terms.Settle(shared, vendor(Payment{"Amihan", amihanDays, -Peso}))
+				expectError[*StoppedError](t, err, "valid Amount")
+				expectEqual(t, must(terms.Settle(shared, vendor())), want)
+				expectEqual(t, must(terms.Settle(amihan(amihanRain), vendor())), want)
+				if i%100 == 0 {
+					runtime.GC()
+				}
+			}
+		}()
+	}
+	group.Wait()
+}
+
+// One event as long as the season, with a fix every 10 minutes and 1,000 other gauges.
+func TestASeasonOfRecords(t *testing.T) {
+	season := Days{Date{2027, time.June, 1}, Date{2027, time.December, 31}}
+	var track []Fix
+	var rain []Reading
+	at := time.Date(2027, time.June, 1, 0, 0, 0, 0, PhilippineTime)
+	for ; at.Year() == 2027; at = at.Add(10 * time.Minute) {
+		track = append(track, Fix{at, Distance(len(track)) * 37 * Meter, 1274 * Kilometer, 150 * KPH})
+		if at.Hour() == 0 && at.Minute() == 0 {
+			day := Date{2027, at.Month(), at.Day()}
+			rain = append(rain, Reading{"Palo", day, Rainfall(at.Day()) * Millimeter})
+			for gauge := range 1000 {
+				rain = append(rain, Reading{fmt.Sprint("Gauge ", gauge), day, 500 * Millimeter})
+			}
+		}
+	}
+
+	cover := vendor()
+	cover.Starts = season.First
+	settlement := must(leyte().Settle(must(NewEvent("Everything", season, track, rain)), cover))
+	expectEqual(t, settlement.Payout, 6000*Peso)
+	expectEqual(t, settlement.Deciding.Storm.Distance, 30*Kilometer)
+	expectEqual(t, settlement.Findings[1].Status, NotMet)
+	expectEqual(t, settlement.Findings[1].Rain.Total, (29+30+31)*Millimeter)
+}
+
+func BenchmarkSettle(b *testing.B) {
+	terms, event := leyte(), amihan(amihanRain)
+	for b.Loop() {
+		must(terms.Settle(event, vendor()))
+	}
+}
