@@ -80,7 +80,7 @@ type RainTotal struct {
 
 // A DailyRain is a reading from a market's main gauge, or from its backup.
 type DailyRain struct {
-	Reading
+	Reading  Reading
 	IsBackup bool
 }
 

@@ -1,0 +1,43 @@
+package typhoon
+
+import (
+	"encoding/json"
+	"testing"
+)
+
+func decode[T any](text string) (value T, err error) {
+	err = json.Unmarshal([]byte(text), &value)
+	return value, err
+}
+
+func encode(value any) string { return string(must(json.Marshal(value))) }
+
+func refusal[T any](text string) error {
+	_, err := decode[T](text)
+	return err
+}
+
+func TestJSONKeepsEveryCentavo(t *testing.T) {
+	expectEqual(t, must(decode[Money]("92233720368547758.07")), 1<<63-1)
+	expectEqual(t, must(decode[Money]("0.29")), 29*Centavo)
+	expectError[error](t, refusal[Money]("92233720368547758.08"), "too large")
+	expectError[error](t, refusal[Money]("0.295"), "steps of 0.01")
+}
+
+func TestRecordsReadBack(t *testing.T) {
+	expectEqual(t, encode(amihanRain[1]), `{"gauge":"Palo","day":"2027-11-20","rain_mm":300.25}`)
+	for _, cover := range []Cover{vendor(), vendor(Payment{"Amihan", amihanDays, 1234_56})} {
+		expectEqual(t, must(decode[Cover](encode(cover))), cover)
+	}
+
+	saved := encode(must(leyte().Settle(amihan(amihanRain), vendor())))
+	expectEqual(t, encode(must(decode[Settlement](saved))), saved)
+}
+
+func TestAnAbsentValueIsNotZero(t *testing.T) {
+	expectError[error](t, refusal[Reading](`{"gauge":"Palo","day":"2027-11-20"}`), `"rain_mm" is missing`)
+	expectError[error](t, refusal[Reading](`{"gauge":"Palo","rain_mm":null}`), "null isn't a number")
+	expectError[error](t, refusal[Fix](`{"east_km":1,"north_km":2}`), `"wind_kph" is missing`)
+	expectError[error](t, refusal[Cover](`{"amount":1,"payment":[]}`), `"payments" is missing`)
+	expectError[error](t, refusal[Payment](`{"event":"Amihan"}`), `"amount" is missing`)
+}
