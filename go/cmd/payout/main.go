@@ -1,0 +1,126 @@
+// Payout prints what an event pays each member, and why. It stands in for the association's
+// service, but sends no money and saves nothing.
+package main
+
+import (
+	"encoding/json"
+	"errors"
+	"fmt"
+	"io"
+	"os"
+	"time"
+
+	"typhoon"
+)
+
+type member struct {
+	Name  string
+	Cover typhoon.Cover
+}
+
+func main() {
+	if len(os.Args) != 4 {
+		fmt.Fprintln(os.Stderr, "usage: payout TERMS EVENT.json MEMBERS.json")
+		os.Exit(2)
+	}
+	if err := run(os.Stdout, os.Args[1], os.Args[2], os.Args[3]); err != nil {
+		fmt.Fprintln(os.Stderr, err)
+		os.Exit(1)
+	}
+}
+
+func run(out io.Writer, termsFile, eventFile, membersFile string) error {
+	terms, err := load(termsFile, readTerms)
+	if err != nil {
+		return err
+	}
+	event, err := load(eventFile, readEvent)
+	if err != nil {
+		return err
+	}
+	members, err := load(membersFile, readJSON[[]member])
+	if err != nil {
+		return err
+	}
+
+	// One member's bad record doesn't hold up the others.
+	var refusals []error
+	for _, m := range members {
+		settlement, err := terms.Settle(event, m.Cover)
+		if err != nil {
+			refusals = append(refusals, fmt.Errorf("%s: %w", m.Name, err))
+			continue
+		}
+		printSettlement(out, m, settlement)
+	}
+	return errors.Join(refusals...)
+}
+
+func load[T any](file string, read func([]byte) (T, error)) (value T, err error) {
+	data, err := os.ReadFile(file)
+	if err != nil {
+		return value, err
+	}
+	if value, err = read(data); err != nil {
+		return value, fmt.Errorf("%s: %w", file, err)
+	}
+	return value, nil
+}
+
+func readJSON[T any](data []byte) (value T, err error) {
+	err = json.Unmarshal(data, &value)
+	return value, err
+}
+
+func readTerms(data []byte) (*typhoon.Terms, error) { return typhoon.Compile(string(data)) }
+
+func readEvent(data []byte) (*typhoon.Event, error) {
+	records, err := readJSON[struct {
+		ID    string
+		Days  typhoon.Days
+		Track []typhoon.Fix
+		Rain  []typhoon.Reading
+	}](data)
+	if err != nil {
+		return nil, err
+	}
+	return typhoon.NewEvent(records.ID, records.Days, records.Track, records.Rain)
+}
+
+func printSettlement(out io.Writer, m member, s typhoon.Settlement) {
+	fmt.Fprintf(out, "%s, %s: pay %v (earned %v, cover left %v)\n",
+		m.Name, m.Cover.Market, s.Payout, s.Earned, s.CoverLeft)
+	if s.Deciding != nil {
+		fmt.Fprintf(out, "  Decided by %s\n", s.Deciding.Trigger)
+	}
+	if s.Undecided > 0 {
+		fmt.Fprintf(out, "  Up to %v more depends on missing rainfall\n", s.Undecided)
+	}
+	for _, finding := range s.Findings {
+		printFinding(out, finding)
+	}
+}
+
+func printFinding(out io.Writer, f typhoon.Finding) {
+	fmt.Fprintf(out, "  %s: %s\n", f.Trigger, f.Status)
+	if f.Tier != nil {
+		fmt.Fprintf(out, "    line %d: %s\n", f.Tier.Line, f.Tier.Text)
+	}
+	if f.Storm != nil {
+		fmt.Fprintf(out, "    %v away with winds of %v, at %s\n",
+			f.Storm.Distance, f.Storm.Wind, f.Storm.At.Format(time.DateTime))
+	}
+	if f.Rain != nil {
+		fmt.Fprintf(out, "    %v in all\n", f.Rain.Total)
+		for _, day := range f.Rain.Days {
+			gauge := day.Reading.Gauge
+			if day.IsBackup {
+				gauge += " (backup)"
+			}
+			fmt.Fprintf(out, "      %v: %v at %s\n", day.Reading.Day, day.Reading.Rain, gauge)
+		}
+	}
+	for _, day := range f.MissingDays {
+		fmt.Fprintf(out, "    no reading for %v\n", day)
+	}
+}

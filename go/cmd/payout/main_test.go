@@ -1,0 +1,65 @@
+package main
+
+import (
+	"os"
+	"path/filepath"
+	"strings"
+	"testing"
+)
+
+const (
+	terms   = "../../../examples/leyte.terms"
+	event   = "../../../examples/amihan.json"
+	members = "../../../examples/members.json"
+)
+
+func contents(t *testing.T, file string) string {
+	data, err := os.ReadFile(file)
+	if err != nil {
+		t.Fatal(err)
+	}
+	return string(data)
+}
+
+// changed returns the path of a copy of a file, with one change.
+func changed(t *testing.T, file, from, to string) string {
+	path := filepath.Join(t.TempDir(), filepath.Base(file))
+	if err := os.WriteFile(path, []byte(strings.Replace(contents(t, file), from, to, 1)), 0o600); err != nil {
+		t.Fatal(err)
+	}
+	return path
+}
+
+func TestTheExample(t *testing.T) {
+	var out strings.Builder
+	err := run(&out, terms, event, members)
+	if err != nil || out.String() != contents(t, "testdata/amihan.txt") {
+		t.Errorf("got error %v, and:\n%s", err, &out)
+	}
+}
+
+func TestOneBadCoverDoesNotHoldUpTheRest(t *testing.T) {
+	var out strings.Builder
+	err := run(&out, terms, event, changed(t, members, "Ormoc", "Cebu"))
+	if err == nil || err.Error() != "Ben: the terms have no market called Cebu" {
+		t.Errorf("got error %v", err)
+	}
+	if strings.Contains(out.String(), "Ben") || !strings.Contains(out.String(), "Cora") {
+		t.Errorf("got:\n%s", &out)
+	}
+}
+
+func TestABadFileIsNamedAndNobodyIsPaid(t *testing.T) {
+	for want, files := range map[string][3]string{
+		"leyte.terms: line 20:":    {changed(t, terms, "25%", "125%"), event, members},
+		"amihan.json: gauge Ormoc": {terms, changed(t, event, `21", "rain_mm": 96`, `19", "rain_mm": 96`), members},
+		"members.json: 7500.505":   {terms, event, changed(t, members, "7500.50", "7500.505")},
+		"nowhere.json":             {terms, "nowhere.json", members},
+	} {
+		var out strings.Builder
+		err := run(&out, files[0], files[1], files[2])
+		if err == nil || !strings.Contains(err.Error(), want) || out.Len() > 0 {
+			t.Errorf("want an error with %q, got %v, and:\n%s", want, err, &out)
+		}
+	}
+}
