@@ -6,7 +6,7 @@ import ./src/cover { Cover, CoverError }
 import ./src/event { Event }
 import ./src/finding { Finding, covered_days, decide, earns }
 import ./src/money { Amount, Share }
-import ./src/terms { Market, Terms, Trigger }
+import ./src/terms { Terms }
 
 pub data Settlement {
   payout: Amount,  // What to send now.
@@ -59,6 +59,16 @@ export fn settle(terms: Terms, event: Event, cover: Cover) -> Settlement fails C
     } else {
       result.earned == 0
     }
+  }
+
+  // Each finding is for the member's own market and covered days, so `decide`'s claims hold of it.
+  claim if succeeds {
+    result.findings.size == terms.triggers.size
+      and terms.markets.get(cover.market) is some(own)
+      and every at, trigger in terms.triggers {
+        days = covered_days(trigger, terms.season, cover.starts, event.days)
+        result.findings[at] == decide(trigger, own, event, days)
+      }
   }
 
   market = terms.markets.get(cover.market)

@@ -21,10 +21,19 @@ pub fn Days.has(self, day_number: Int) -> Bool {
 }
 
 pub fn Days.overlaps(self, other: Days) -> Bool {
+  claim result
+    == (max(@first.day_number(), other.first.day_number())
+      <= min(@last.day_number(), other.last.day_number()))
+
   @has(other.first.day_number()) or other.has(@first.day_number())
 }
 
-pub fn Days.dates(self) -> List<Date> { @first.through(@last) }
+pub fn Days.dates(self) -> List<Date> {
+  claim result.size == @last.day_number() - @first.day_number() + 1
+  claim every i, date in result { date.day_number() == @first.day_number() + i }
+
+  @first.through(@last)
+}
 
 pub fn Days.seconds(self) -> Seconds {
   Seconds {

@@ -70,7 +70,8 @@ pub spec fn Outcome.has_evidence(self, peril: Peril) -> Bool {
     :storm(tiers) => @measurement is some(:storm(seen)) and any tier in tiers {
       @tier == tier.clause and seen.distance <= tier.distance and seen.wind >= tier.wind
     }
-    :rain(_, tiers) => @measurement is some(:rain(seen))
+    :rain(length, tiers) => @measurement is some(:rain(seen))
+      and seen.days.size <= length
       and any tier in tiers { @tier == tier.clause and seen.rain >= tier.total }
   }
 }
