@@ -15,10 +15,8 @@ pub data CoverError { message: Text }
 // These two are in centavos.
 pub spec fn Cover.paid(self) -> Int { @payments.sum(payment => payment.amount.units) }
 
-pub spec fn Cover.paid_for(self, event: Event) -> Int { total_for(@payments, event) }
-
-spec fn total_for(payments: [Payment], event: Event) -> Int {
-  payments.sum(payment => if payment.event == event.id { payment.amount.units } else { 0 })
+pub spec fn Cover.paid_for(self, event: Event) -> Int {
+  @payments.sum(payment => if payment.event == event.id { payment.amount.units } else { 0 })
 }
 
 // Whether the payments fit the cover and the season, and agree with the event about its days.
@@ -41,7 +39,6 @@ pub fn Cover.account(self, season: Days, event: Event) -> Account fails CoverErr
   var in_season: Amount = 0, for_event: Amount = 0
   for i, payment in @payments {
     invariant in_season.units == @payments[..i].sum(earlier => earlier.amount.units)
-    invariant for_event.units == total_for(@payments[..i], event)
 
     if payment.amount > 0 and payment.conflict(season, event) is some(message) {
       fail CoverError { message }

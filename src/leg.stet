@@ -90,7 +90,6 @@ pub fn Leg.closest(self, place: Point, wind: Wind, period: Seconds) -> Approach?
     @is_within(place, meters, nearest.at) == (nearest.distance.units <= meters)
   } by {
     squares_grow(meters + 1, nearest.distance.units, @duration())
-    squares_grow(nearest.distance.units + 1, meters + 1, @duration())
   }
 
   nearest
@@ -141,8 +140,10 @@ fn Leg.nearest_second(self, place: Point, first: UnixTime, last: UnixTime) -> Un
     u = nearest - @from.at
     prove @scaled_square(place, at) == square_after(ahead, path, @duration(), t)
     prove @scaled_square(place, nearest) == square_after(ahead, path, @duration(), u)
-    parabola_rises(path_squared, ahead.dot(path) * @duration(), elapsed, t, u)
+
+    // The two squares differ by a product, whose factors have the same sign.
     difference_of_squares(ahead, path, @duration(), t, u)
+    parabola_rises(path_squared, ahead.dot(path) * @duration(), elapsed, t, u)
   }
 
   nearest

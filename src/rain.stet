@@ -114,10 +114,7 @@ pub fn Records.total(self, gauges: Gauges, days: [Date]) -> Total? {
   claim if result is some(total) { total.is_true_for(self, gauges, days) }
 
   var total = Total { rain: 0, days: [] }
-  for i, day in days {
-    invariant total.is_true_for(self, gauges, days[..i])
-    invariant total.rain.units == days[..i].sum(done => @counted(gauges, done))
-
+  for day in days {
     daily = try @daily(gauges, day)
     total.rain += daily.reading.rain
     total.days.push(daily)

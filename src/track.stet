@@ -77,13 +77,5 @@ pub fn Track.closest(self, place: Point, wind: Wind, period: Seconds) -> Approac
       == (result is some(found) and found.distance.units <= meters)
   }
 
-  nearest =
-    @legs.filter_map(leg => leg.closest(place, wind, period)).min_by(found => found.distance)
-  prove every leg in @legs {
-    if leg.closest(place, wind, period) is some(other) {
-      nearest is some(found) and found.distance <= other.distance
-    }
-  }
-
-  nearest
+  @legs.filter_map(leg => leg.closest(place, wind, period)).min_by(found => found.distance)
 }
