@@ -24,3 +24,17 @@
 
 ## Other rules
 - A share of the cover is rounded down to the centavo.
+- A tie goes to the first trigger or tier in the terms, and to the earliest run of days.
+- Fixes and readings may be repeated. Two that disagree about the same second, or the same gauge and
+  day, refuse the whole event.
+- A track isn't extended before its first fix or after its last. With no track, a storm trigger is
+  not met, rather than undecided.
+- A member whose wait ends during an event is covered for the rest of it.
+- An event's days may be extended or corrected after it has paid, if they still share a day with the
+  days of each payment. If they don't, it's taken for a reused id, and the cover is refused.
+- A cover is refused if its payments already exceed it, or if one is wholly outside the season.
+  A payment of zero is ignored.
+- In the terms, a `#` begins a comment at the start of a line, or where it stands alone. So
+  `Pier #2` is a name.
+- A number with too many decimal places is refused, in the terms and in JSON, and never rounded.
+  Pesos, percentages and millimeters have two, kilometers three, and km/h one.

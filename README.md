@@ -1,4 +1,136 @@
 # Typhoon Payout Triggers
 
-A library for a Go service. It compiles weather-based insurance terms, and works out what a storm
-or a spell of rain pays a market vendor. SPEC.md is the brief, and NOTES.md has the rules.
+A library for a market vendors' association that pays its members after severe weather, without
+inspecting each stall. It compiles insurance terms from text. Given an event's storm track and rain
+records, and a member's cover, it returns the payout and the measurements that earned it.
+
+It's written in Stet, and go/ is the Go package that calls it through cgo. It stores nothing: the
+association's service keeps the memberships and the payments, and sends the money.
+
+## Build it and try it
+
+You need Stet, Go 1.24 or later, and a C compiler.
+
+```sh
+stet release typhoon.stet --lib c -o go/lib
+cd go
+go run ./cmd/payout ../examples/leyte.terms ../examples/amihan.json ../examples/members.json
+```
+
+That small caller settles a made-up typhoon for four members. It begins:
+
+```text
+Luz, Tacloban: pay PHP 6000.00 (earned PHP 6000.00, cover left PHP 4000.00)
+  Decided by Typhoon
+  Typhoon: met
+    line 21: pay 60% within 50 km at 118 km/h
+    37.225 km away with winds of 157.3 km/h, at 2027-11-20 11:01:12
+  Three-day rain: met
+    line 27: pay 20% at 200 mm
+    281.4 mm in all
+```
+
+## Write the terms
+
+```text
+season 2027-06-01 to 2027-12-31
+
+market Tacloban
+  at 718 km east 1244 km north        # on the same flat map as the storm tracks
+  gauge Tacloban Airport
+  backup Palo                         # optional
+
+storm trigger Typhoon
+  wait 7 days                         # optional
+  pay 25% within 100 km at 89 km/h    # each `pay` line is a tier
+  pay 60% within 50 km at 118 km/h
+
+rain trigger Three-day rain
+  wait 14 days
+  total 3 days
+  pay 20% at 200 mm
+  pay 40% at 300 mm
+```
+
+There can be any number of markets, triggers and tiers, and every trigger applies to every market.
+A mistake is refused with its line number, and so is a tier that pays no more for worse weather.
+
+- **A storm tier** is met if, at any one second, the center is that near or nearer and the storm's
+  wind is that strong or stronger. Between two fixes, the position and the wind change at a steady
+  rate. Distances are rounded down to the meter.
+- **A rain tier** is met if that many days in a row have that much rain or more. If fewer days of
+  the event are covered, those are totaled.
+- **A missing day** is taken from the backup gauge. If that has none either, no run with that day is
+  totaled, and the trigger is undecided. A complete run still earns its tier, and if that's the top
+  tier, the trigger is decided.
+- **A wait** counts from the start of the member's cover. With `wait 7 days`, a cover that starts on
+  the 1st counts weather from the 8th. Days run from midnight to midnight in Philippine time.
+
+## Call it from Go
+
+Add `require typhoon v0.0.0` and `replace typhoon => PATH/go` to the service's go.mod.
+
+```go
+func settle(termsText string) (typhoon.Settlement, error) {
+	terms, err := typhoon.Compile(termsText)
+	if err != nil {
+		return typhoon.Settlement{}, err
+	}
+
+	const km, kph = typhoon.Kilometer, typhoon.KPH
+	day := typhoon.Date{Year: 2027, Month: time.November, Day: 20}
+	dawn := time.Date(2027, time.November, 20, 6, 0, 0, 0, typhoon.PhilippineTime)
+	track := []typhoon.Fix{
+		{At: dawn, East: 868 * km, North: 1274 * km, Wind: 150 * kph},
+		{At: dawn.Add(12 * time.Hour), East: 568 * km, North: 1274 * km, Wind: 130 * kph},
+	}
+	rain := []typhoon.Reading{{Gauge: "Palo", Day: day, Rain: 210 * typhoon.Millimeter}}
+	event, err := typhoon.NewEvent("Amihan", typhoon.Days{First: day, Last: day}, track, rain)
+	if err != nil {
+		return typhoon.Settlement{}, err
+	}
+
+	// The Payout is PHP 6000.00, and Deciding.Storm says that it passed 30 km away at noon.
+	return terms.Settle(event, typhoon.Cover{
+		Market: "Tacloban",
+		Amount: 10_000 * typhoon.Peso,
+		Starts: typhoon.Date{Year: 2027, Month: time.June, Day: 1},
+	})
+}
+```
+
+Make the terms and the event once, and settle every member with them, from as many goroutines as
+you like. The service has three duties:
+
+1. **Declare each event,** with an id and days that take in both its wind and its rain. Weather
+   outside those days doesn't count. A cover is refused if it was paid for another id on one of the
+   same days. If two storms can't be told apart by day, settle each track in turn under one id.
+2. **Record each payout** in the cover's `Payments`, with that id and those days. Read the payments,
+   settle and record in one transaction for each member, since the library only knows what it's told.
+3. **Settle again when late readings arrive.** `Undecided` is the most that they could add, and only
+   the difference is paid. Nothing is ever taken back.
+
+Ids, markets and gauges are matched exactly as they're spelled.
+
+## What's proved, and what's tested
+
+Proved of the Stet code, for every call that returns:
+
+- A storm tier is met exactly when the storm was near and strong enough at some whole second of the
+  period that counts, including the seconds between two fixes. Turning days into those seconds is
+  only tested.
+- An event earns the highest tier that it met, across all triggers. The payout brings that event's
+  payments up to that amount and no further, unless the cover runs out first. Once it's recorded,
+  settling the same event again pays nothing.
+- The season's payments, the payout and the cover that's left add up to the cover, to the centavo.
+- A rain total has a real reading for each of its days, from the main gauge or else the named
+  backup. A trigger is undecided exactly when both lack a covered day and a higher tier is still open.
+- Only days in the event, in the season and after the trigger's wait are covered.
+- Every payout comes with a measurement from the event's records that meets the tier that was paid.
+
+Only tested: compiling the terms, the `Undecided` amount, that the arithmetic doesn't overflow, and
+all of the Go code. Tests also compare whole seasons with a plain model, and share one event among
+goroutines.
+
+Checked on every call: dates exist, amounts aren't negative, coordinates are within ±10,000 km, wind
+is 0 to 500 km/h, and a day's rain is 0 to 5,000 mm. Anything else is a `StoppedError`.
