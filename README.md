@@ -128,9 +128,9 @@ Proved of the Stet code, for every call that returns:
 - Only days in the event, in the season and after the trigger's wait are covered.
 - Every payout comes with a measurement from the event's records that meets the tier that was paid.
 
-Only tested: compiling the terms, the `Undecided` amount, that the arithmetic doesn't overflow, and
-all of the Go code. Tests also compare whole seasons with a plain model, and share one event among
-goroutines.
+Only tested: compiling the terms, putting an event together from its track and its records, the
+`Undecided` amount, that the arithmetic doesn't overflow, and all of the Go code. Tests also compare
+whole seasons with a plain model, and share one event among goroutines.
 
 Checked on every call: dates exist, amounts aren't negative, coordinates are within ±10,000 km, wind
 is 0 to 500 km/h, and a day's rain is 0 to 5,000 mm. Anything else is a `StoppedError`.
