@@ -49,6 +49,7 @@ test "terms need one season, a market and a trigger" {
   expect problem(leyte_terms.repeat(2)) == "31: the terms already have a season"
   expect slip("season", "from")
     == "2: found `from`, but expected one of: season, market, storm, rain"
+  expect slip(" to ", " until ") == "2: expected a line like `season 2027-06-01 to 2027-12-31`"
   expect slip("12-31", "05-31") == "2: the season ends before it starts"
   expect slip("12-31", "11-31") == "2: `2027-11-31` isn't a date like 2027-06-01"
   expect slip("market Tacloban", "markt Tacloban") == "4: expected a market or a trigger"
