@@ -6,10 +6,21 @@ import ./leg { Coordinate, Speed }
 import ./money { Percent }
 import ./source { Line, Section, TermsError }
 
+const headings = ["season", "market", "storm", "rain"]
+
 export fn Terms.compile(text: Str) -> Terms fails TermsError {
+  // The terms have every market, trigger and tier in the text, with the numbers that are written.
+  // - Cutting the text into sections, lines and words is only tested.
+  claim if succeeds { result.is_read_from(source.sections(text, headings)) }
+
   var season: Days? = none
   var markets = Map<Text, Market>(), triggers = Map<Text, Trigger>()
-  for section in source.sections(text, ["season", "market", "storm", "rain"]) {
+  sections = source.sections(text, headings)
+  for at, section in sections {
+    invariant gives_season(headed(sections[..at], "season"), season)
+    invariant gives_markets(headed(sections[..at], "market"), markets)
+    invariant gives_triggers(trigger_sections(sections[..at]), triggers.values())
+
     heading = section.heading
     match heading.keyword() {
       "season" => {
@@ -44,6 +55,8 @@ fn missing(what: Str) -> TermsError {
 }
 
 fn read_season(section: Section) -> Days {
+  claim if succeeds { is_season(section.heading, result) }
+
   line = section.heading
   [_, from, "to", to] = line.words else fail line.expected("season 2027-06-01 to 2027-12-31")
   first = line.date(from)
@@ -54,6 +67,8 @@ fn read_season(section: Section) -> Days {
 }
 
 fn read_market(section: Section) -> Market {
+  claim if succeeds { result.is_read_from(section) }
+
   section.allow_only(["at", "gauge", "backup"])
   place = read_place(section.one("at"))
   var gauges = Gauges { main: section.one("gauge").name_after(1), backup: none }
@@ -66,6 +81,8 @@ fn read_market(section: Section) -> Market {
 }
 
 fn read_place(line: Line) -> Point {
+  claim if succeeds { is_place(line, result) }
+
   [_, east, "km", "east", north, "km", "north"] =
     line.words else fail line.expected("at 718 km east 1244 km north")
   Point { east: read_coordinate(line, east), north: read_coordinate(line, north) }
@@ -77,6 +94,8 @@ fn read_coordinate(line: Line, word: Str) -> Coordinate {
 }
 
 fn read_trigger(section: Section) -> Trigger {
+  claim if succeeds { result.is_read_from(section) }
+
   peril = match section.heading.words {
     ["storm", "trigger", ..] => read_storm(section)
     ["rain", "trigger", ..] => read_rain(section)
@@ -88,12 +107,16 @@ fn read_trigger(section: Section) -> Trigger {
 }
 
 fn read_day_count(line: Line) -> DayCount {
+  claim if succeeds { is_day_count(line, result) }
+
   [keyword, word, "day" | "days"] = line.words else fail line.expected("{line.keyword()} 3 days")
   if word.to_int() is some(count) and count >= 0 { return count }
   fail line.error("`{keyword}` needs a whole number of days")
 }
 
 fn read_storm(section: Section) -> Peril {
+  claim if succeeds { result is :storm(_) and result.is_read_from(section) }
+
   section.allow_only(["wait", "pay"])
   tiers = section.at_least_one("pay").map(line => read_storm_tier(line))
   refuse_idle_tiers(tiers.map(tier => tier.clause), (a, b) => {
@@ -104,6 +127,8 @@ fn read_storm(section: Section) -> Peril {
 }
 
 fn read_storm_tier(line: Line) -> StormTier {
+  claim if succeeds { result.is_read_from(line) }
+
   [_, share, "within", radius, "km", "at", speed, "km/h"] =
     line.words else fail line.expected("pay 25% within 100 km at 89 km/h")
   distance = line.decimal<Kilometers>(radius)
@@ -114,6 +139,8 @@ fn read_storm_tier(line: Line) -> StormTier {
 }
 
 fn read_rain(section: Section) -> Peril {
+  claim if succeeds { result is :rain(_, _) and result.is_read_from(section) }
+
   section.allow_only(["wait", "total", "pay"])
   total = section.one("total")
   length = RunLength.of(read_day_count(total)) else fail total.error("a total needs at least 1 day")
@@ -123,6 +150,8 @@ fn read_rain(section: Section) -> Peril {
 }
 
 fn read_rain_tier(line: Line) -> RainTier {
+  claim if succeeds { result.is_read_from(line) }
+
   [_, share, "at", amount, "mm"] = line.words else fail line.expected("pay 20% at 200 mm")
   total = line.decimal<Millimeters>(amount)
   if total <= 0 { fail line.error("the rainfall has to be more than 0 mm") }
@@ -130,6 +159,8 @@ fn read_rain_tier(line: Line) -> RainTier {
 }
 
 fn read_clause(line: Line, word: Str) -> Clause {
+  claim if succeeds { result.is_read_from(line, word) }
+
   digits = word.strip_suffix("%") else fail line.error("`{word}` isn't a share like 25%")
   share = line.decimal<Percent>(digits)
   if share <= 0 or share > 100 {

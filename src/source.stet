@@ -45,7 +45,15 @@ pub fn Section.allow_only(self, keywords: [Str]) fails TermsError {
   }
 }
 
+pub spec fn Section.lines(self, keyword: Str) -> [Line] {
+  @details.filter(line => line.words[0] == keyword)
+}
+
 pub fn Section.optional(self, keyword: Str) -> Line? fails TermsError {
+  claim if succeeds {
+    @lines(keyword).size <= 1 and result == @lines(keyword).first()
+  }
+
   lines = @details.filter(line => line.keyword() == keyword)
   if lines.size > 1 {
     fail lines[1].error("{@heading.text()} already has a `{keyword}` line")
@@ -55,10 +63,14 @@ pub fn Section.optional(self, keyword: Str) -> Line? fails TermsError {
 }
 
 pub fn Section.one(self, keyword: Str) -> Line fails TermsError {
+  claim if succeeds { @lines(keyword) == [result] }
+
   @optional(keyword) else fail @lacks(keyword)
 }
 
 pub fn Section.at_least_one(self, keyword: Str) -> List<Line> fails TermsError {
+  claim if succeeds { result == @lines(keyword) }
+
   lines = @details.filter(line => line.keyword() == keyword)
   if lines.is_empty() { fail @lacks(keyword) }
   lines

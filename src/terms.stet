@@ -1,6 +1,6 @@
 // A season's terms, once they're compiled.
 
-part compiler
+part compiler, wording
 
 import ./calendar { Days }
 import ./leg { Kilometers, Point, Wind }
