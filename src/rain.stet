@@ -28,14 +28,18 @@ pub ConflictingReadings is Shown {
 
 // The readings may come in any order, and may be repeated.
 pub fn Records.new(readings: [Reading]) -> Records fails ConflictingReadings {
-  claim if succeeds {
-    every reading: Reading { result.has(reading) == readings.has(reading) }
-  }
+  claim fails == readings_conflict(readings)
+  claim if succeeds { result.are_exactly(readings) }
 
   var rain = Map<(Text, Date), Rainfall>()
-  for reading in readings {
+  for at, reading in readings {
+    invariant every known: Reading {
+      (rain.get((known.gauge, known.day)) == known.rain) == readings[..at].has(known)
+    }
+
     key = (reading.gauge, reading.day)
     if rain.get(key) is some(other) and other != reading.rain {
+      prove readings.has(Reading { ..reading, rain: other })
       fail ConflictingReadings { gauge: reading.gauge, day: reading.day }
     }
 
@@ -43,6 +47,16 @@ pub fn Records.new(readings: [Reading]) -> Records fails ConflictingReadings {
   }
 
   Records { rain }
+}
+
+pub spec fn readings_conflict(readings: [Reading]) -> Bool {
+  any a in readings {
+    any b in readings { a.gauge == b.gauge and a.day == b.day and a.rain != b.rain }
+  }
+}
+
+pub spec fn Records.are_exactly(self, readings: [Reading]) -> Bool {
+  every reading: Reading { @has(reading) == readings.has(reading) }
 }
 
 pub spec fn Records.has(self, reading: Reading) -> Bool {

@@ -15,16 +15,8 @@ pub ConflictingFixes is Shown {
 
 // Joins each fix to the next one in time. They may come in any order, and may be repeated.
 pub fn Track.new(fixes: [Fix]) -> Track fails ConflictingFixes {
-  claim fails == any a in fixes {
-    any b in fixes { a.at == b.at and a != b }
-  }
-
-  claim if succeeds {
-    every leg in result.legs {
-      fixes.has(leg.from) and fixes.has(leg.to) and are_neighbors(fixes, leg.from, leg.to)
-    }
-  }
-
+  claim fails == fixes_conflict(fixes)
+  claim if succeeds { result.joins(fixes) }
   claim if succeeds {
     every a in fixes {
       every b in fixes {
@@ -38,6 +30,18 @@ pub fn Track.new(fixes: [Fix]) -> Track fails ConflictingFixes {
 
   var legs = List<Leg>()
   for i in 1..in_order.size {
+    invariant legs.size == i - 1
+    invariant every k, leg in legs { leg.from == in_order[k] and leg.to == in_order[k + 1] }
+    invariant if i > 1 {
+      every fix in in_order[..i] { touches(legs, fix) }
+    }
+
+    invariant every leg: Leg {
+      if is_leg_of(fixes, leg) and leg.from.at < leg.to.at <= in_order[i - 1].at {
+        any made in legs { made.from.at == leg.from.at and made.to.at == leg.to.at }
+      }
+    }
+
     invariant if i > 1 {
       every at in in_order[0].at..=in_order[i - 1].at { spans(legs, at) }
     }
@@ -55,8 +59,30 @@ spec fn spans(legs: [Leg], at: Int) -> Bool {
   any leg in legs { leg.has(at) }
 }
 
-spec fn are_neighbors(fixes: [Fix], from: Fix, to: Fix) -> Bool {
-  every fix in fixes { fix.at <= from.at or fix.at >= to.at }
+pub spec fn fixes_conflict(fixes: [Fix]) -> Bool {
+  any a in fixes {
+    any b in fixes { a.at == b.at and a != b }
+  }
+}
+
+// Whether a leg runs between two of these fixes, with no other between them in time.
+pub spec fn is_leg_of(fixes: [Fix], leg: Leg) -> Bool {
+  fixes.has(leg.from)
+    and fixes.has(leg.to)
+    and every fix in fixes { fix.at <= leg.from.at or fix.at >= leg.to.at }
+}
+
+// Whether the track has every fix, every leg from one to the next, and nothing else.
+pub spec fn Track.joins(self, fixes: [Fix]) -> Bool {
+  (every fix in fixes { touches(@legs, fix) })
+    and (every leg: Leg {
+      if is_leg_of(fixes, leg) and leg.from != leg.to { @legs.has(leg) }
+    })
+    and every leg in @legs { is_leg_of(fixes, leg) }
+}
+
+spec fn touches(legs: [Leg], fix: Fix) -> Bool {
+  any leg in legs { leg.from == fix or leg.to == fix }
 }
 
 pub spec fn Track.strikes(self, place: Point, meters: Int, wind: Wind, period: Seconds) -> Bool {
