@@ -1,10 +1,17 @@
-// Rules about several calls of `settle`. This file is only here for its proofs.
+// Rules that span several calls of the library. This file is only here for its proofs.
 
+part proofs/records
+
+import ./src/calendar { Days, local_day }
 import ./src/cover { Cover, Payment }
 import ./src/event { Event }
+import ./src/finding { covered_days, earns }
+import ./src/leg { Fix, Leg }
 import ./src/money { Amount }
-import ./src/terms { Terms }
-import ./typhoon { settle }
+import ./src/rain { DailyRain, Gauges, Reading }
+import ./src/terms { Market, RainTier, StormTier, Terms, Trigger }
+import ./src/track { every_leg_counts, is_leg_of }
+import ./typhoon { qualifies, settle, worth }
 
 // What the service does for each event: it settles it, and records the payout.
 fn pay(terms: Terms, event: Event, edit cover: Cover) -> Amount {

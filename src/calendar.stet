@@ -35,15 +35,14 @@ pub fn Days.dates(self) -> List<Date> {
   @first.through(@last)
 }
 
-// Whether a clock in the Philippines, eight hours ahead of UTC, shows one of these days at a
+// The number of the day that a clock in the Philippines, eight hours ahead of UTC, shows at a
 // second. It doesn't use the constants above, so that a slip in one of those is caught.
-pub spec fn Days.has_second(self, at: Int) -> Bool {
-  local_hour = at.floor_div(60 * 60) + 8
-  @first.day_number() <= local_hour.floor_div(24) <= @last.day_number()
-}
+pub spec fn local_day(at: Int) -> Int { (at.floor_div(60 * 60) + 8).floor_div(24) }
 
 pub fn Days.seconds(self) -> Seconds {
-  claim every at: Int { result.has(at) == @has_second(at) }
+  claim every at: Int {
+    result.has(at) == (@first.day_number() <= local_day(at) <= @last.day_number())
+  }
 
   Seconds {
     first: @first.day_number() * seconds_per_day - utc_offset,

@@ -179,6 +179,25 @@ fn Point.offset_to(self, other: Point) -> Offset {
 
 fn Offset.dot(self, other: Offset) -> Int { @east * other.east + @north * other.north }
 
+// At each of its ends, a leg is as near and as strong as that fix is by itself.
+pub proof fn ends_agree(leg: Leg, lone: Leg, place: Point, meters: Int, tenths: Int) {
+  require lone.from == lone.to
+  require lone.from == leg.from or (lone.from == leg.to and leg.from.at < leg.to.at)
+
+  claim leg.blows(tenths, lone.from.at) == lone.blows(tenths, lone.from.at)
+  claim leg.is_within(place, meters, lone.from.at) == lone.is_within(place, meters, lone.from.at)
+
+  offset = place.offset_to(lone.from.center)
+  scaling_keeps_order(offset.east, offset.north, meters + 1, leg.duration())
+}
+
+proof fn scaling_keeps_order(x: Int, y: Int, r: Int, scale: Int) {
+  require scale > 0
+
+  claim (x * x + y * y < r * r)
+    == ((x * scale) * (x * scale) + (y * scale) * (y * scale) < (r * scale) * (r * scale))
+}
+
 // The scaled square of the distance is a parabola in the time, so the difference between its values
 // at two times has factors.
 proof fn difference_of_squares(ahead: Offset, path: Offset, duration: Int, t: Int, u: Int) {

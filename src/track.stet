@@ -1,7 +1,7 @@
 // A storm's whole track.
 
 import ./calendar { Seconds, UnixTime }
-import ./leg { Approach, Fix, Leg, Point, Wind }
+import ./leg { Approach, Fix, Leg, Point, Wind, ends_agree }
 
 pub type Track { pub readonly legs: List<Leg> }
 
@@ -104,4 +104,30 @@ pub fn Track.closest(self, place: Point, wind: Wind, period: Seconds) -> Approac
   }
 
   @legs.filter_map(leg => leg.closest(place, wind, period)).min_by(found => found.distance)
+}
+
+// The leg may be a fix by itself, which the track only has as the end of a longer leg.
+pub proof fn every_leg_counts(
+  track: Track,
+  fixes: [Fix],
+  leg: Leg,
+  place: Point,
+  meters: Int,
+  wind: Wind,
+  period: Seconds,
+) {
+  require track.joins(fixes), not fixes_conflict(fixes), is_leg_of(fixes, leg)
+  require leg.strikes(place, meters, wind, period)
+
+  claim track.strikes(place, meters, wind, period)
+
+  if leg.from == leg.to {
+    prove every longer in track.legs {
+      if longer.from == leg.from or longer.to == leg.from {
+        longer.strikes(place, meters, wind, period)
+      }
+    } by {
+      ends_agree(longer, leg, place, meters, wind.units)
+    }
+  }
 }
