@@ -112,6 +112,24 @@ pub fn decide(trigger: Trigger, market: Market, event: Event, covered: Days?) ->
       and days.dates().any(day => event.records.lack(market.gauges, day))
       and tiers.any(tier => tier.clause.share > result.outcome.share()))
 
+  // A trigger that's covered and decided is met exactly when the weather earned one of its tiers.
+  claim (result.status is :not_covered) == (covered is none)
+  claim if covered is some(days) and result.status is not :undecided {
+    (result.status is :met) == any share: Share { earns(trigger.peril, market, event, days, share) }
+  }
+
+  claim if result.status is not :undecided {
+    (result.status is :met) == (result.outcome.tier is not none)
+  }
+
+  // The missing days are the covered ones that both gauges lack, each once and in order.
+  claim if covered is some(days) and trigger.peril is :rain(_, _) {
+    result.outcome.missing_days
+      == days.dates().filter(day => event.records.lack(market.gauges, day))
+  } else {
+    result.outcome.missing_days.is_empty()
+  }
+
   days = covered else return Finding {
     trigger: trigger.name,
     status: :not_covered,

@@ -94,6 +94,7 @@ fn Records.daily(self, gauges: Gauges, day: Date) -> DailyRain? {
 
 pub fn Records.missing_days(self, gauges: Gauges, days: [Date]) -> List<Date> {
   claim every day: Date { result.has(day) == (days.has(day) and @lack(gauges, day)) }
+  claim result == days.filter(day => @lack(gauges, day))
 
   days.filter(day => @daily(gauges, day) is none)
 }
