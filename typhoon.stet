@@ -4,7 +4,7 @@
 
 import ./src/cover { Cover, CoverError }
 import ./src/event { Event }
-import ./src/finding { Finding, covered_days, decide, earns }
+import ./src/finding { Finding, awaits, covered_days, decide, earns }
 import ./src/money { Amount, Share }
 import ./src/terms { Terms }
 
@@ -25,8 +25,21 @@ pub spec fn qualifies(terms: Terms, event: Event, cover: Cover, share: Share) ->
   }
 }
 
+// Whether a rain tier that pays this share has a covered day missing, at the member's market.
+pub spec fn may_yet_qualify(terms: Terms, event: Event, cover: Cover, share: Share) -> Bool {
+  terms.markets.get(cover.market) is some(market) and any trigger in terms.triggers {
+    covered_days(trigger, terms.season, cover.starts, event.days) is some(days)
+      and awaits(trigger.peril, market, event, days, share)
+  }
+}
+
 // A share of the cover, in centavos.
 pub spec fn worth(cover: Cover, share: Share) -> Int { cover.amount.units * share.units / 10_000 }
+
+// What would be sent now if the event earned this share, in centavos.
+pub spec fn owed(cover: Cover, event: Event, share: Share) -> Int {
+  min(max(worth(cover, share) - cover.paid_for(event), 0), cover.amount.units - cover.paid())
+}
 
 export fn settle(terms: Terms, event: Event, cover: Cover) -> Settlement fails CoverError {
   claim succeeds == (terms.markets.has(cover.market) and cover.is_consistent(terms.season, event))
@@ -61,6 +74,22 @@ export fn settle(terms: Terms, event: Event, cover: Cover) -> Settlement fails C
     }
   }
 
+  // What's undecided is exactly what the highest tier that waits for a reading would add.
+  claim if succeeds {
+    every share: Share {
+      if may_yet_qualify(terms, event, cover, share) {
+        result.payout.units + result.undecided.units >= owed(cover, event, share)
+      }
+    }
+  }
+
+  claim if succeeds and result.undecided > 0 {
+    any share: Share {
+      may_yet_qualify(terms, event, cover, share)
+        and result.payout.units + result.undecided.units == owed(cover, event, share)
+    }
+  }
+
   // Each finding is for the member's own market and covered days, so `decide`'s claims hold of it.
   claim if succeeds {
     result.findings.size == terms.triggers.size
@@ -81,6 +110,20 @@ export fn settle(terms: Terms, event: Event, cover: Cover) -> Settlement fails C
   share = findings.map(found => found.outcome.share()).max() else 0
   possible_share = findings.map(found => found.outcome.possible_share).max() else 0
   payout = account.due(share)
+  prove share <= possible_share
+  prove possible_share == share or may_yet_qualify(terms, event, cover, possible_share)
+  prove every open: Share {
+    if may_yet_qualify(terms, event, cover, open) { open <= possible_share }
+  }
+
+  prove payout.units == owed(cover, event, share)
+  prove account.due(possible_share).units == owed(cover, event, possible_share)
+  prove every lower: Share {
+    if lower <= possible_share { worth(cover, lower) <= worth(cover, possible_share) }
+  } by {
+    worth_grows(cover, lower, possible_share)
+  }
+
   Settlement {
     payout,
     earned: account.earned(share),
@@ -89,4 +132,8 @@ export fn settle(terms: Terms, event: Event, cover: Cover) -> Settlement fails C
     deciding: findings.find_where(found => found.outcome.tier?.share == share),
     findings,
   }
+}
+
+pub proof fn worth_grows(cover: Cover, lower: Share, higher: Share) {
+  claim if lower <= higher { worth(cover, lower) <= worth(cover, higher) }
 }

@@ -64,6 +64,13 @@ pub spec fn earns(peril: Peril, market: Market, event: Event, days: Days, share:
   }
 }
 
+// Whether a rain tier pays this share, and both gauges lack one of these days.
+pub spec fn awaits(peril: Peril, market: Market, event: Event, days: Days, share: Share) -> Bool {
+  peril is :rain(_, tiers)
+    and tiers.any(tier => tier.clause.share == share)
+    and days.dates().any(day => event.records.lack(market.gauges, day))
+}
+
 // Whether an outcome's tier is one of the peril's, and its measurement meets that tier.
 pub spec fn Outcome.has_evidence(self, peril: Peril) -> Bool {
   match peril {
@@ -128,6 +135,17 @@ pub fn decide(trigger: Trigger, market: Market, event: Event, covered: Days?) ->
       == days.dates().filter(day => event.records.lack(market.gauges, day))
   } else {
     result.outcome.missing_days.is_empty()
+  }
+
+  // What it could yet pay is the highest tier that's either earned or waiting for a reading.
+  claim result.outcome.possible_share >= result.outcome.share()
+  claim result.outcome.possible_share == result.outcome.share()
+    or (covered is some(days)
+      and awaits(trigger.peril, market, event, days, result.outcome.possible_share))
+  claim every share: Share {
+    if covered is some(days) and awaits(trigger.peril, market, event, days, share) {
+      result.outcome.possible_share >= share
+    }
   }
 
   days = covered else return Finding {
