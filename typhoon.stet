@@ -2,6 +2,11 @@
 //
 // The exports are `Terms.compile`, `Event.new` and `settle`. go/ wraps them for the service.
 
+// A call with valid arguments always ends in an answer or a refusal, unless memory runs out.
+must not panic
+must terminate
+must be proved
+
 import ./src/cover { Cover, CoverError }
 import ./src/event { Event }
 import ./src/finding { Finding, awaits, covered_days, decide, earns }

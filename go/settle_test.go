@@ -2,6 +2,7 @@ package typhoon
 
 import (
 	"fmt"
+	"math"
 	"runtime"
 	"sync"
 	"testing"
@@ -146,6 +147,37 @@ func TestASeasonOfRecords(t *testing.T) {
 	expectEqual(t, settlement.Deciding.Storm.Distance, 30*Kilometer)
 	expectEqual(t, settlement.Findings[1].Status, NotMet)
 	expectEqual(t, settlement.Findings[1].Rain.Total, (29+30+31)*Millimeter)
+}
+
+// The largest cover, on the longest and slowest leg, with the heaviest rain on the last day there is.
+func TestTheLimitsAreSettled(t *testing.T) {
+	terms := must(Compile(`
+		season 0000-01-01 to 9999-12-31
+		market Corner
+		at 10000 km east 10000 km north
+		gauge Roof
+		storm trigger Anywhere
+		pay 99.99% within 9223372036854775.807 km at 500 km/h
+		rain trigger Endless
+		total 9223372036854775807 days
+		pay 100% at 92233720368547758.07 mm
+		storm trigger Never
+		wait 9223372036854775807 days
+		pay 100% within 1 km at 0 km/h`))
+	first, last := Date{0, time.January, 1}, Date{9999, time.December, 31}
+	const edge = 10_000 * Kilometer
+	track := []Fix{
+		{time.Date(0, time.January, 1, 0, 0, 0, 0, time.UTC), -edge, -edge, 500 * KPH},
+		{time.Date(9999, time.December, 31, 23, 59, 59, 0, time.UTC), -edge, -edge + Meter, 500 * KPH},
+	}
+	event := must(NewEvent("Forever", Days{first, last}, track, []Reading{{"Roof", last, 5000 * Millimeter}}))
+
+	got := must(terms.Settle(event, Cover{Market: "Corner", Amount: math.MaxInt64, Starts: first}))
+	expectEqual(t, got.Payout, math.MaxInt64*9999/10_000)
+	expectEqual(t, got.Undecided, math.MaxInt64-got.Payout)
+	expectEqual(t, got.Findings[0].Storm.Distance, 28_284_270*Meter)
+	expectEqual(t, len(got.Findings[1].MissingDays), 3_652_425-1)
+	expectEqual(t, got.Findings[2].Status, NotCovered)
 }
 
 func BenchmarkSettle(b *testing.B) {

@@ -160,6 +160,8 @@ fn Leg.measure(self, place: Point, at: UnixTime) -> Approach {
   end = place.offset_to(@to.center)
   east = i128(start.east) * (duration - elapsed) + i128(end.east) * elapsed
   north = i128(start.north) * (duration - elapsed) + i128(end.north) * elapsed
+  proof blend_is_bounded(start.east, end.east, duration, elapsed)
+  proof blend_is_bounded(start.north, end.north, duration, elapsed)
   square = (east * east + north * north) / (i128(duration) * duration)
   wind = (@from.wind.units * (duration - elapsed) + @to.wind.units * elapsed) / duration
   Approach {
@@ -178,6 +180,23 @@ fn Point.offset_to(self, other: Point) -> Offset {
 }
 
 fn Offset.dot(self, other: Offset) -> Int { @east * other.east + @north * other.north }
+
+// A point between two others is no farther away than the map is wide, so its square fits an i128.
+proof fn blend_is_bounded(start: Meters, end: Meters, duration: Int, elapsed: Int) {
+  require 0 <= elapsed <= duration
+
+  spec blend = start * (duration - elapsed) + end * elapsed
+
+  claim -20_000_000 * duration <= blend <= 20_000_000 * duration
+  claim 0 <= blend * blend <= 20_000_000 * 20_000_000 * (duration * duration)
+
+  prove -20_000_000 * duration <= blend <= 20_000_000 * duration
+  square_is_bounded(blend, 20_000_000 * duration)
+}
+
+proof fn square_is_bounded(x: Int, limit: Int) {
+  claim if -limit <= x <= limit { 0 <= x * x <= limit * limit }
+}
 
 // At each of its ends, a leg is as near and as strong as that fix is by itself.
 pub proof fn ends_agree(leg: Leg, lone: Leg, place: Point, meters: Int, tenths: Int) {

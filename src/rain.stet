@@ -7,6 +7,9 @@ import time { Date }
 pub type Millimeters = Decimal(2)
 pub type Rainfall = Millimeters where 0 <= it <= 5000
 
+// Dates span 10,000 years, so no run is longer than this, and no total can overflow.
+const max_days = 10_000 * 366
+
 // What one gauge caught in one day. A day with no Reading is missing, which isn't the same as dry.
 pub data Reading { gauge: Text, day: Date, rain: Rainfall }
 
@@ -125,11 +128,15 @@ spec fn Records.counted(self, gauges: Gauges, day: Date) -> Int {
 
 // Returns none if one of the days is missing.
 pub fn Records.total(self, gauges: Gauges, days: [Date]) -> Total? {
+  require days.size <= max_days
+
   claim result?.rain.units == @sum(gauges, days)
   claim if result is some(total) { total.is_true_for(self, gauges, days) }
 
   var total = Total { rain: 0, days: [] }
-  for day in days {
+  for at, day in days {
+    invariant 0 <= total.rain.units <= 500_000 * at
+
     daily = try @daily(gauges, day)
     total.rain += daily.reading.rain
     total.days.push(daily)
@@ -153,7 +160,7 @@ pub spec fn Records.reach(
 
 // Returns the wettest run of `length` of these days that has none missing. The earliest wins a tie.
 pub fn Records.wettest(self, gauges: Gauges, days: [Date], length: Size) -> Total? {
-  require 1 <= length <= days.size
+  require 1 <= length <= days.size <= max_days
 
   claim if result is some(best) {
     any start in 0..days.size - length + 1 {
