@@ -2,13 +2,14 @@
 
 part proofs/records
 
+import time { Date }
 import ./src/calendar { Days, local_day }
 import ./src/cover { Cover, Payment }
 import ./src/event { Event }
-import ./src/finding { covered_days, earns }
+import ./src/finding { Measurement, covered_days, decide, earns }
 import ./src/leg { Fix, Leg }
 import ./src/money { Amount }
-import ./src/rain { DailyRain, Gauges, Reading }
+import ./src/rain { DailyRain, Reading, Total, is_missing, records_follow_readings, stands_for }
 import ./src/terms { Market, RainTier, StormTier, Terms, Trigger }
 import ./src/track { every_leg_counts, is_leg_of }
 import ./typhoon { qualifies, settle, worth }

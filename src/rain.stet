@@ -194,3 +194,44 @@ pub fn Records.wettest(self, gauges: Gauges, days: [Date], length: Size) -> Tota
 
   wettest
 }
+
+// Whether this is one of the readings, from the main gauge, or from the backup if that has none.
+pub spec fn stands_for(readings: [Reading], gauges: Gauges, daily: DailyRain) -> Bool {
+  readings.has(daily.reading)
+    and if daily.is_backup {
+      gauges.backup == daily.reading.gauge and not reports(readings, gauges.main, daily.reading.day)
+    } else {
+      gauges.main == daily.reading.gauge
+    }
+}
+
+pub spec fn is_missing(readings: [Reading], gauges: Gauges, day: Date) -> Bool {
+  not reports(readings, gauges.main, day)
+    and not (gauges.backup is some(backup) and reports(readings, backup, day))
+}
+
+spec fn reports(readings: [Reading], gauge: Text, day: Date) -> Bool {
+  any reading in readings { reading.gauge == gauge and reading.day == day }
+}
+
+pub proof fn records_follow_readings(records: Records, readings: [Reading], gauges: Gauges) {
+  require records.are_exactly(readings)
+
+  claim every daily: DailyRain {
+    records.support(gauges, daily) == stands_for(readings, gauges, daily)
+  }
+
+  claim every day: Date {
+    records.lack(gauges, day) == is_missing(readings, gauges, day)
+  }
+
+  prove every gauge: Text {
+    every day: Date {
+      records.rain.has((gauge, day)) == reports(readings, gauge, day)
+    }
+  } by {
+    if records.rain.get((gauge, day)) is some(rain) {
+      prove readings.has(Reading { gauge, day, rain })
+    }
+  }
+}
