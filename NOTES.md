@@ -8,6 +8,8 @@
   since SPEC.md says that missing rainfall leaves the trigger undecided. If both gauges are lost for
   good, that part stays undecided until the association supplies a reading. Another run of days in
   the same event still pays if it's complete.
+- **Is a backup's reading final?** Here it isn't. If the main gauge's reading for that day comes
+  later, it replaces the backup's, so a trigger that was decided can still come to pay more.
 - **What does a waiting period wait for?** Here it runs from the day that a member's cover starts,
   and each trigger has its own. It isn't a pause between two payouts.
 - **Is money taken back when a corrected record earns less?** Here it isn't. The payout is then zero,

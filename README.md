@@ -107,8 +107,10 @@ you like. The service has three duties:
    same days. If two storms can't be told apart by day, settle each track in turn under one id.
 2. **Record each payout** in the cover's `Payments`, with that id and those days. Read the payments,
    settle and record in one transaction for each member, since the library only knows what it's told.
-3. **Settle again when late readings arrive.** `Undecided` is the most that they could add, and only
-   the difference is paid. Nothing is ever taken back.
+3. **Settle again when late readings arrive.** Only the difference is paid, and nothing is ever
+   taken back. `Undecided` is the most that readings for the missing days could add. A correction, or
+   a main gauge's late reading that replaces its backup's, can add more, so settle again even if
+   `Undecided` was zero.
 
 Ids, markets and gauges are matched exactly as they're spelled.
 

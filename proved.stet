@@ -1,18 +1,21 @@
 // Rules that span several calls of the library. This file is only here for its proofs.
 
-part proofs/records
+part proofs/late, proofs/records
 
 import time { Date }
 import ./src/calendar { Days, local_day }
 import ./src/cover { Cover, Payment }
 import ./src/event { Event }
-import ./src/finding { Measurement, covered_days, decide, earns }
+import ./src/finding { Measurement, awaits, covered_days, decide, earns }
 import ./src/leg { Fix, Leg }
-import ./src/money { Amount }
-import ./src/rain { DailyRain, Reading, Total, is_missing, records_follow_readings, stands_for }
-import ./src/terms { Market, RainTier, StormTier, Terms, Trigger }
+import ./src/money { Amount, Share }
+import ./src/rain {
+  DailyRain, Reading, Total, filling_gaps_keeps_runs, is_missing, records_follow_readings,
+  stands_for,
+}
+import ./src/terms { Market, Peril, StormTier, Terms, Trigger }
 import ./src/track { every_leg_counts, is_leg_of }
-import ./typhoon { qualifies, settle, worth }
+import ./typhoon { may_yet_qualify, owed, qualifies, settle, worth }
 
 // What the service does for each event: it settles it, and records the payout.
 fn pay(terms: Terms, event: Event, edit cover: Cover) -> Amount {

@@ -54,6 +54,18 @@ test "the storm pays while the rain is undecided, and a late reading pays the di
   expect settle(leyte, complete, member([first, paid("Amihan", 19, 21, 1500)])).payout == 0
 }
 
+test "a main gauge's late reading replaces its backup's, though nothing was undecided" {
+  backup = readings("Palo", 19, [100, 100, 100])
+  early = settle(leyte, Event("Amihan", november_days(19, 21), [], backup), member())
+  expect early.payout == 4000 and early.undecided == 0
+
+  (rain, earned, payout) = each((250, 7500, 3500), (0, 2000, 0))
+  main = readings("Tacloban Airport", 20, [Rainfall(rain)])
+  event = Event("Amihan", november_days(19, 21), [], backup + main)
+  late = settle(leyte, event, member([paid("Amihan", 19, 21, 4000)]))
+  expect late.earned == Amount(earned) and late.payout == Amount(payout)
+}
+
 test "the cover limits both the payout and what is undecided" {
   settlement = settle(leyte, amihan(typhoon_track(), []), member([paid("Bagwis", 22, 25, 9999.99)]))
   expect settlement.payout == 0.01 and settlement.earned == 6000

@@ -235,3 +235,43 @@ pub proof fn records_follow_readings(records: Records, readings: [Reading], gaug
     }
   }
 }
+
+// Whether these give a market the same rain as earlier records did, on each day that wasn't
+// missing.
+pub spec fn Records.only_fill_gaps(self, earlier: Records, gauges: Gauges) -> Bool {
+  every day: Date {
+    earlier.lack(gauges, day)
+      or (not @lack(gauges, day) and @counted(gauges, day) == earlier.counted(gauges, day))
+  }
+}
+
+pub proof fn filling_gaps_keeps_runs(
+  earlier: Records,
+  later: Records,
+  gauges: Gauges,
+  days: [Date],
+  length: Int,
+  rain: Millimeters,
+) {
+  require later.only_fill_gaps(earlier, gauges)
+
+  claim if earlier.reach(gauges, days, length, rain) { later.reach(gauges, days, length, rain) }
+  claim if later.reach(gauges, days, length, rain) {
+    earlier.reach(gauges, days, length, rain) or days.any(day => earlier.lack(gauges, day))
+  }
+
+  if length >= 1 {
+    prove every start in 0..days.size - length + 1 {
+      run = days[start..start + length]
+      earlier.sum(gauges, run) is none or later.sum(gauges, run) == earlier.sum(gauges, run)
+    } by {
+      filling_gaps_keeps_sum(earlier, later, gauges, days[start..start + length])
+    }
+  }
+}
+
+proof fn filling_gaps_keeps_sum(earlier: Records, later: Records, gauges: Gauges, days: [Date]) {
+  require later.only_fill_gaps(earlier, gauges)
+
+  claim earlier.sum(gauges, days) is none or later.sum(gauges, days) == earlier.sum(gauges, days)
+}
