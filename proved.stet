@@ -15,7 +15,7 @@ import ./src/rain {
 }
 import ./src/terms { Market, Peril, StormTier, Terms, Trigger }
 import ./src/track { every_leg_counts, is_leg_of }
-import ./typhoon { may_yet_qualify, owed, qualifies, settle, worth }
+import ./typhoon { may_yet_qualify, owed, qualifies, settle, worth, worth_grows }
 
 // What the service does for each event: it settles it, and records the payout.
 fn pay(terms: Terms, event: Event, edit cover: Cover) -> Amount {
@@ -28,11 +28,60 @@ fn pay(terms: Terms, event: Event, edit cover: Cover) -> Amount {
 pub fn pay_season(terms: Terms, events: [Event], edit cover: Cover) {
   require cover.payments.is_empty()
 
+  spec is_orderly = terms.markets.has((old cover).market) and are_orderly(events, terms.season)
+
   claim cover.paid() <= (old cover).amount.units
 
-  for event in events {
-    invariant cover.amount == (old cover).amount and cover.paid() <= cover.amount.units
+  // Recording the payouts never gets a later event refused.
+  claim if is_orderly { cover.payments.size == events.size }
 
+  for at, event in events {
+    invariant cover.amount == (old cover).amount and cover.paid() <= cover.amount.units
+    invariant cover.market == (old cover).market
+    invariant if is_orderly {
+      cover.payments.size == at and every i, payment in cover.payments {
+        payment.event == events[i].id and payment.days == events[i].days
+      }
+    }
+
+    _ = pay(terms, event, edit cover) catch _ { continue }
+  }
+}
+
+// Whether each event has a day in the season, and two share a day just when they share an id.
+spec fn are_orderly(events: [Event], season: Days) -> Bool {
+  every a in events {
+    a.days.overlaps(season) and every b in events { (a.id == b.id) == a.days.overlaps(b.days) }
+  }
+}
+
+// However often an event is corrected and settled, among others, its payments add up to no more
+// than the highest tier that any version of it met.
+pub fn pay_versions(terms: Terms, events: [Event], edit cover: Cover, one: Event, highest: Share) {
+  require cover.payments.is_empty()
+
+  spec is_highest = every event in events {
+    every share: Share {
+      if event.id == one.id and qualifies(terms, event, old cover, share) { share <= highest }
+    }
+  }
+
+  claim if is_highest { cover.paid_for(one) <= worth(old cover, highest) }
+
+  for event in events {
+    invariant cover == Cover { ..old cover, payments: cover.payments }
+    invariant if is_highest { cover.paid_for(one) <= worth(old cover, highest) }
+
+    prove every share: Share {
+      if is_highest and event.id == one.id and qualifies(terms, event, cover, share) {
+        worth(cover, share) <= worth(old cover, highest)
+      }
+    } by {
+      prove qualifies(terms, event, old cover, share)
+      worth_grows(cover, share, highest)
+    }
+
+    prove if event.id == one.id { cover.paid_for(event) == cover.paid_for(one) }
     _ = pay(terms, event, edit cover) catch _ { continue }
   }
 }
