@@ -79,6 +79,17 @@ export fn settle(terms: Terms, event: Event, cover: Cover) -> Settlement fails C
     }
   }
 
+  // The first trigger wins a tie, and one decides whenever a tier was met.
+  claim if succeeds {
+    if result.deciding is some(at) {
+      every earlier in result.findings[..at] {
+        earlier.outcome.tier?.share != result.findings[at].outcome.tier?.share
+      }
+    } else {
+      every finding in result.findings { finding.outcome.tier is none }
+    }
+  }
+
   // What's undecided is exactly what the highest tier that waits for a reading would add.
   claim if succeeds {
     every share: Share {

@@ -43,6 +43,19 @@ test "a storm that is strong far away and weak overhead meets no tier" {
     and seen.wind == 80
 }
 
+test "a storm with no wind still has its nearest pass measured" {
+  finding = storm(passing(1250, 0))
+  expect finding.outcome.measurement is some(:storm(seen)) and seen.distance == 6
+}
+
+test "the first of two tiers that pay the same is the one that's shown" {
+  terms = Terms.compile(leyte_terms.replace("60% within 50 km at 118", "25% within 50 km at 62"))
+  market = terms.markets.get("Tacloban") else panic("the example has Tacloban")
+  (wind, line) = each((89, 20), (88, 21))
+  event = Event("Amihan", november_days(7, 10), passing(1250, Wind(wind)), [])
+  expect decide(terms.triggers[0], market, event, event.days).outcome.tier?.line == line
+}
+
 test "a storm counts from the first second of the covered days to the last" {
   midnight = fix_at(9, 0, 718, 1244, 200)
   just_before = Fix { ..midnight, at: midnight.at - 1 }
