@@ -15,7 +15,7 @@ import ./src/rain {
 }
 import ./src/terms { Market, Peril, StormTier, Terms, Trigger }
 import ./src/track { every_leg_counts, is_leg_of }
-import ./typhoon { may_yet_qualify, owed, qualifies, settle, worth, worth_grows }
+import ./typhoon { may_yet_qualify, owed, qualifies, settle, worth }
 
 // What the service does for each event: it settles it, and records the payout.
 fn pay(terms: Terms, event: Event, edit cover: Cover) -> Amount {
@@ -37,7 +37,6 @@ pub fn pay_season(terms: Terms, events: [Event], edit cover: Cover) {
 
   for at, event in events {
     invariant cover.amount == (old cover).amount and cover.paid() <= cover.amount.units
-    invariant cover.market == (old cover).market
     invariant if is_orderly {
       cover.payments.size == at and every i, payment in cover.payments {
         payment.event == events[i].id and payment.days == events[i].days
@@ -69,19 +68,6 @@ pub fn pay_versions(terms: Terms, events: [Event], edit cover: Cover, one: Event
   claim if is_highest { cover.paid_for(one) <= worth(old cover, highest) }
 
   for event in events {
-    invariant cover == Cover { ..old cover, payments: cover.payments }
-    invariant if is_highest { cover.paid_for(one) <= worth(old cover, highest) }
-
-    prove every share: Share {
-      if is_highest and event.id == one.id and qualifies(terms, event, cover, share) {
-        worth(cover, share) <= worth(old cover, highest)
-      }
-    } by {
-      prove qualifies(terms, event, old cover, share)
-      worth_grows(cover, share, highest)
-    }
-
-    prove if event.id == one.id { cover.paid_for(event) == cover.paid_for(one) }
     _ = pay(terms, event, edit cover) catch _ { continue }
   }
 }

@@ -150,6 +150,6 @@ export fn settle(terms: Terms, event: Event, cover: Cover) -> Settlement fails C
   }
 }
 
-pub proof fn worth_grows(cover: Cover, lower: Share, higher: Share) {
+proof fn worth_grows(cover: Cover, lower: Share, higher: Share) {
   claim if lower <= higher { worth(cover, lower) <= worth(cover, higher) }
 }

@@ -41,7 +41,6 @@ pub proof fn a_pass_between_fixes_counts(
   if Event(id, days, fixes, readings) returns event
       and terms.markets.get(cover.market) is some(market)
       and covered_days(trigger, terms.season, cover.starts, days) is some(covered) {
-    prove covered.seconds().has(at)
     every_leg_counts(
       event.track,
       fixes,
@@ -52,7 +51,6 @@ pub proof fn a_pass_between_fixes_counts(
       covered.seconds(),
     )
     prove earns(trigger.peril, market, event, covered, tier.clause.share)
-    prove qualifies(terms, event, cover, tier.clause.share)
   }
 }
 
@@ -104,7 +102,6 @@ pub proof fn rain_evidence_is_real(
         and settlement.findings[at].outcome.measurement is some(:rain(seen)) {
       span = covered_days(trigger, terms.season, cover.starts, days)
       prove settlement.findings[at] == decide(trigger, market, event, span)
-      prove span is not none
       if span is some(covered) {
         total_is_real(seen, market, event, covered, readings)
         prove is_run(seen.days, readings, days, terms, trigger, cover)
@@ -178,10 +175,6 @@ pub proof fn missing_days_are_real(
   }
 
   if covered_days(terms.triggers[at], terms.season, cover.starts, days) is some(covered) {
-    prove if covered.has(day.day_number()) {
-      covered.dates()[day.day_number() - covered.first.day_number()] == day
-    }
-
     prove covered.dates().has(day) == covered.has(day.day_number())
   }
 }

@@ -190,7 +190,6 @@ proof fn blend_is_bounded(start: Meters, end: Meters, duration: Int, elapsed: In
   claim -20_000_000 * duration <= blend <= 20_000_000 * duration
   claim 0 <= blend * blend <= 20_000_000 * 20_000_000 * (duration * duration)
 
-  prove -20_000_000 * duration <= blend <= 20_000_000 * duration
   square_is_bounded(blend, 20_000_000 * duration)
 }
 

@@ -135,6 +135,7 @@ pub fn Records.total(self, gauges: Gauges, days: [Date]) -> Total? {
 
   var total = Total { rain: 0, days: [] }
   for at, day in days {
+    // No day has more than 5,000 mm, so the total can't overflow.
     invariant 0 <= total.rain.units <= 500_000 * at
 
     daily = try @daily(gauges, day)
@@ -259,19 +260,4 @@ pub proof fn filling_gaps_keeps_runs(
   claim if later.reach(gauges, days, length, rain) {
     earlier.reach(gauges, days, length, rain) or days.any(day => earlier.lack(gauges, day))
   }
-
-  if length >= 1 {
-    prove every start in 0..days.size - length + 1 {
-      run = days[start..start + length]
-      earlier.sum(gauges, run) is none or later.sum(gauges, run) == earlier.sum(gauges, run)
-    } by {
-      filling_gaps_keeps_sum(earlier, later, gauges, days[start..start + length])
-    }
-  }
-}
-
-proof fn filling_gaps_keeps_sum(earlier: Records, later: Records, gauges: Gauges, days: [Date]) {
-  require later.only_fill_gaps(earlier, gauges)
-
-  claim earlier.sum(gauges, days) is none or later.sum(gauges, days) == earlier.sum(gauges, days)
 }
