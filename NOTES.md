@@ -23,6 +23,7 @@
    undecided.
 5. Weather in my waiting period, or outside the season, earns nothing.
 6. Every payout comes with a measurement that meets the tier that was paid.
+7. My terms mean what they say, and a valid cover is always settled.
 
 ## Other rules
 - A share of the cover is rounded down to the centavo.

@@ -116,23 +116,50 @@ Ids, markets and gauges are matched exactly as they're spelled.
 
 ## What's proved, and what's tested
 
-Proved of the Stet code, for every call that returns:
+Proved of the Stet code, from the arguments that reach it to the answer that it returns:
 
-- A storm tier is met exactly when the storm was near and strong enough at some whole second of the
-  period that counts, including the seconds between two fixes. Turning days into those seconds is
-  only tested.
-- An event earns the highest tier that it met, across all triggers. The payout brings that event's
-  payments up to that amount and no further, unless the cover runs out first. Once it's recorded,
-  settling the same event again pays nothing.
-- The season's payments, the payout and the cover that's left add up to the cover, to the centavo.
-- A rain total has a real reading for each of its days, from the main gauge or else the named
-  backup. A trigger is undecided exactly when both lack a covered day and a higher tier is still open.
-- Only days in the event, in the season and after the trigger's wait are covered.
-- Every payout comes with a measurement from the event's records that meets the tier that was paid.
+- **Terms.** Compiled terms have the season, markets, triggers and tiers that their lines give, with
+  exactly the numbers, dates and names that are written there.
+- **Events.** An event has exactly the id, days, fixes and readings that it was given. It's refused
+  just when its id is blank, or two fixes or two readings disagree.
+- **Days.** Only days in the event, in the season and after the trigger's wait are covered. Each
+  runs from midnight to midnight, eight hours ahead of UTC.
+- **Storms.** A storm tier is met exactly when the storm was near and strong enough at some whole
+  second of a covered day, including the seconds between two fixes.
+- **Rain.** A rain tier is met exactly when a run of covered days with none missing reaches it. Each
+  day's reading is the main gauge's, or else the named backup's. A finding's missing days are just
+  the covered days that both lack.
+- **Status.** A trigger is not covered if none of its days are, and undecided if a day is missing
+  and a higher tier is still open. Otherwise it's met if the weather met a tier, or else not met.
+- **Payouts.** An event earns the highest tier that it met, across all triggers, and comes with a
+  measurement from the given records that meets that tier. The payout brings that event's payments
+  up to that amount and no further, unless the cover runs out first. Once it's recorded, settling
+  the same event again pays nothing. However often an event is corrected, it's paid no more in all
+  than the highest tier that any version of it met.
+- **The cover.** The season's payments, the payout and the cover that's left add up to the cover, to
+  the centavo.
+- **`Undecided`** is exactly what the top tier of the rain triggers with a missing day would add to
+  the payout. Readings that only fill missing days never lower the payout, or add more than that.
+- **A valid cover is settled.** One is refused only if its market is unknown, its payments exceed
+  it, or a payment is outside the season or disagrees with the event about its id or days. No call
+  with arguments in the ranges below overflows, panics or runs forever.
 
-Only tested: compiling the terms, putting an event together from its track and its records, the
-`Undecided` amount, that the arithmetic doesn't overflow, and all of the Go code. Tests also compare
-whole seasons with a plain model, and share one event among goroutines.
+The proofs stop there. They take Stet's own library as given, and don't limit a call's time or
+memory. They can't know whether the service has passed every payment. Their claims are beside the
+code, and those about several calls are in proved.stet and proofs/.
 
-Checked on every call: dates exist, amounts aren't negative, coordinates are within ±10,000 km, wind
-is 0 to 500 km/h, and a day's rain is 0 to 5,000 mm. Anything else is a `StoppedError`.
+Only tested:
+
+- Cutting the terms into sections, lines and words, and dropping comments. That good terms are
+  accepted and mistakes refused, a tier's quoted text, and the wording of errors. Generated terms,
+  with numbers from the whole of their ranges, have to compile to what was written.
+- Which tier or run of days is shown when two tie, and that a finding with no tier shows the nearest
+  that the weather came.
+- All of the Go code, and the generated C between it and Stet. Its tests pass up to 70,000 payments,
+  hundreds of fixes, readings and triggers, long names and the largest amounts. They also compare
+  whole seasons with a plain ledger, and share one event among goroutines.
+
+Checked on every call: names and ids are UTF-8, dates exist, dates and times are in the years 0 to
+9999, a run of days doesn't end before it starts, amounts aren't negative, coordinates are within
+±10,000 km, wind is 0 to 500 km/h, and a day's rain is 0 to 5,000 mm. Anything else is a
+`StoppedError`.
