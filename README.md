@@ -155,6 +155,7 @@ Only tested:
   with numbers from the whole of their ranges, have to compile to what was written.
 - Which tier or run of days is shown when two tie, and that a finding with no tier shows the nearest
   that the weather came.
+- That whole seasons agree with a plain model, which shares no code with the library.
 - All of the Go code, and the generated C between it and Stet. Its tests pass up to 70,000 payments,
   hundreds of fixes, readings and triggers, long names and the largest amounts. They also compare
   whole seasons with a plain ledger, and share one event among goroutines.

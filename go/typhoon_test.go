@@ -68,12 +68,14 @@ func TestBadRecordsAreRefused(t *testing.T) {
 	expectError[*EventError](t, track(Fix{At: noon}, Fix{At: noon, East: Meter}), "two different fixes")
 	expectError[*StoppedError](t, track(Fix{At: noon, Wind: 999 * KPH}), "valid Wind")
 	expectError[*StoppedError](t, track(Fix{At: noon, East: 10_001 * Kilometer}), "valid Coordinate")
+	expectError[*StoppedError](t, track(Fix{At: noon.AddDate(8000, 0, 0)}), "valid UnixTime")
 
 	expectEqual(t, rain(Reading{"Palo", day, 5000 * Millimeter}), nil)
 	expectError[*EventError](t, rain(Reading{"Palo", day, 0}, Reading{"Palo", day, 1}), "gauge Palo")
 	expectError[*StoppedError](t, rain(Reading{"Palo", day, -999 * Millimeter}), "valid Rainfall")
 	expectError[*StoppedError](t, rain(Reading{"Palo", day, 9999 * Millimeter}), "valid Rainfall")
 	expectError[*StoppedError](t, rain(Reading{"Palo", november(31), 0}), "valid Date")
+	expectError[*StoppedError](t, rain(Reading{"Para\xf1aque", day, 0}), "isn't of its type")
 
 	_, err := NewEvent("Amihan", Days{november(21), november(19)}, nil, nil)
 	expectError[*StoppedError](t, err, "valid Days")
