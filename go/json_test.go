@@ -2,6 +2,7 @@ package typhoon
 
 import (
 	"encoding/json"
+	"strings"
 	"testing"
 )
 
@@ -40,4 +41,28 @@ func TestAnAbsentValueIsNotZero(t *testing.T) {
 	expectError[error](t, refusal[Fix](`{"east_km":1,"north_km":2}`), `"wind_kph" is missing`)
 	expectError[error](t, refusal[Cover](`{"amount":1,"payment":[]}`), `"payments" is missing`)
 	expectError[error](t, refusal[Payment](`{"event":"Amihan"}`), `"amount" is missing`)
+}
+
+func TestARepeatedKeyDoesNotHideAPayment(t *testing.T) {
+	paid := encode(vendor(Payment{"Habagat", amihanDays, 10_000 * Peso}))
+	merged := strings.TrimSuffix(paid, "}") + `,"payments":[]}`
+	expectError[error](t, refusal[Cover](merged), `"payments" is repeated`)
+}
+
+func TestAReadingKeepsItsGauge(t *testing.T) {
+	for gauge, want := range map[string]string{"null": `"gauge" is null`, "\"Para\xf1aque\"": "UTF-8"} {
+		expectError[error](t, refusal[Reading](`{"gauge":`+gauge+`,"day":"2027-11-20","rain_mm":500}`), want)
+	}
+}
+
+// A service that reads its members in a loop may use one variable for all of them.
+func TestACoverTakesNothingFromTheOneBefore(t *testing.T) {
+	paid := func(amount Money) Cover { return vendor(Payment{"Amihan", amihanDays, amount}) }
+	cover := paid(6000 * Peso)
+	first := cover
+	expectEqual(t, json.Unmarshal([]byte(encode(paid(Peso))), &cover), nil)
+	expectEqual(t, []Cover{first, cover}, []Cover{paid(6000 * Peso), paid(Peso)})
+
+	noStart := `{"market":"Tacloban","amount":10000,"payments":[]}`
+	expectError[error](t, json.Unmarshal([]byte(noStart), &cover), `"starts" is missing`)
 }

@@ -63,3 +63,11 @@ func TestABadFileIsNamedAndNobodyIsPaid(t *testing.T) {
 		}
 	}
 }
+
+func TestAMisspelledTrackIsNotACalmDay(t *testing.T) {
+	var out strings.Builder
+	err := run(&out, terms, changed(t, event, `"track"`, `"tracks"`), members)
+	if err == nil || !strings.Contains(err.Error(), `"track" is missing`) || out.Len() > 0 {
+		t.Errorf("got error %v, and:\n%s", err, &out)
+	}
+}
