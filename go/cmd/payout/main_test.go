@@ -1,8 +1,10 @@
 package main
 
 import (
+	"encoding/json"
 	"os"
 	"path/filepath"
+	"regexp"
 	"strings"
 	"testing"
 )
@@ -69,5 +71,47 @@ func TestAMisspelledTrackIsNotACalmDay(t *testing.T) {
 	err := run(&out, terms, changed(t, event, `"track"`, `"tracks"`), members)
 	if err == nil || !strings.Contains(err.Error(), `"track" is missing`) || out.Len() > 0 {
 		t.Errorf("got error %v, and:\n%s", err, &out)
+	}
+}
+
+// slips returns the ways to get one field wrong that would make its meaning a guess.
+func slips(key, value string) []string {
+	field := func(key, value string) string { return `"` + key + `": ` + value }
+	wrong := []string{
+		field(key+"x", value),
+		field(key, value) + ", " + field(key, value),
+		field(key, value) + ", " + field(strings.ToUpper(key), value),
+	}
+	if value[0] != '[' { // Go writes an empty list as null.
+		wrong = append(wrong, field(key, "null"))
+	}
+	if value[0] == '"' {
+		wrong = append(wrong, field(key, "\"\xf1"+value[1:]))
+	}
+	return wrong
+}
+
+func TestNobodyIsPaidAfterASlipInAnyField(t *testing.T) {
+	for which, file := range []string{event, members} {
+		text := contents(t, file)
+		for _, at := range regexp.MustCompile(`"(\w+)": `).FindAllStringSubmatchIndex(text, -1) {
+			key := text[at[2]:at[3]]
+			if key == "name" || key == "cover" {
+				continue // A member is the service's own record, and not the library's.
+			}
+			var value json.RawMessage
+			if err := json.NewDecoder(strings.NewReader(text[at[1]:])).Decode(&value); err != nil {
+				t.Fatal(err)
+			}
+
+			for _, slip := range slips(key, string(value)) {
+				files := []string{event, members}
+				files[which] = changed(t, file, text, text[:at[0]]+slip+text[at[1]+len(value):])
+				var out strings.Builder
+				if err := run(&out, terms, files[0], files[1]); err == nil || out.Len() > 0 {
+					t.Errorf("members were settled with %.60q at byte %d of %s", slip, at[0], file)
+				}
+			}
+		}
 	}
 }
