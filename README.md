@@ -114,6 +114,10 @@ you like. The service has three duties:
 
 Ids, markets and gauges are matched exactly as they're spelled.
 
+The records can also be read from JSON like that in examples/: an event by `ParseEvent`, and a cover
+by `json.Unmarshal`. Each field has to be there exactly once, and only a list may be `null`, which
+means that it's empty. Other keys are ignored.
+
 ## What's proved, and what's tested
 
 Proved of the Stet code, from the arguments that reach it to the answer that it returns:

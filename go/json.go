@@ -1,10 +1,15 @@
 package typhoon
 
 import (
+	"bytes"
 	"encoding/json"
+	"errors"
 	"fmt"
 	"math/big"
+	"reflect"
+	"strings"
 	"time"
+	"unicode/utf8"
 )
 
 // In JSON, a quantity is a decimal number of pesos, km, km/h, mm or percent.
@@ -45,38 +50,102 @@ func (d *Date) UnmarshalText(text []byte) error {
 	return nil
 }
 
-// Go would read an absent field as zero, which here would mean a calm storm, a dry day, or a member
-// who hasn't been paid yet. So these records insist on such fields.
+func (d *Days) UnmarshalJSON(data []byte) error    { return readRecord(data, d) }
+func (f *Fix) UnmarshalJSON(data []byte) error     { return readRecord(data, f) }
+func (r *Reading) UnmarshalJSON(data []byte) error { return readRecord(data, r) }
+func (c *Cover) UnmarshalJSON(data []byte) error   { return readRecord(data, c) }
+func (p *Payment) UnmarshalJSON(data []byte) error { return readRecord(data, p) }
 
-func (f *Fix) UnmarshalJSON(data []byte) error {
-	type fix Fix
-	return readRecord(data, (*fix)(f), "east_km", "north_km", "wind_kph")
+// ParseEvent reads an event from a JSON object that has NewEvent's arguments as its "id", "days",
+// "track" and "rain". It needs all four, so an event with no storm has "track": [].
+func ParseEvent(data []byte) (*Event, error) {
+	var records struct {
+		ID    string    `json:"id"`
+		Days  Days      `json:"days"`
+		Track []Fix     `json:"track"`
+		Rain  []Reading `json:"rain"`
+	}
+	if err := readRecord(data, &records); err != nil {
+		return nil, err
+	}
+	return NewEvent(records.ID, records.Days, records.Track, records.Rain)
 }
 
-func (r *Reading) UnmarshalJSON(data []byte) error {
-	type reading Reading
-	return readRecord(data, (*reading)(r), "gauge", "rain_mm")
-}
-
-func (c *Cover) UnmarshalJSON(data []byte) error {
-	type cover Cover
-	return readRecord(data, (*cover)(c), "amount", "payments")
-}
-
-func (p *Payment) UnmarshalJSON(data []byte) error {
-	type payment Payment
-	return readRecord(data, (*payment)(p), "amount")
-}
-
-func readRecord(data []byte, into any, required ...string) error {
-	var fields map[string]json.RawMessage
-	if err := json.Unmarshal(data, &fields); err != nil {
+// readRecord insists on each of a struct's fields, exactly once, and ignores any other key. Go
+// would leave an absent field as it was, and keep the last of two. Here that could mean a calm
+// storm, a dry day, or a member who hasn't been paid yet.
+func readRecord[T any](data []byte, into *T) error {
+	values, err := readObject(data)
+	if err != nil {
 		return err
 	}
-	for _, name := range required {
-		if fields[name] == nil {
-			return fmt.Errorf("%q is missing from %s", name, data)
+
+	// A new record shares no list with the one that it replaces, which the caller may have kept.
+	var record T
+	var problems []error
+	fields := reflect.ValueOf(&record).Elem()
+	for i := range fields.NumField() {
+		key := fields.Type().Field(i).Tag.Get("json")
+		switch found := values[key]; len(found) {
+		case 0:
+			problems = append(problems, fmt.Errorf("%q is missing from %s", key, excerpt(data)))
+		case 1:
+			problems = append(problems, readField(key, found[0], fields.Field(i)))
+		default:
+			problems = append(problems, fmt.Errorf("%q is repeated in %s", key, excerpt(data)))
 		}
 	}
-	return json.Unmarshal(data, into)
+	if err := errors.Join(problems...); err != nil {
+		return err
+	}
+	*into = record
+	return nil
+}
+
+// readObject returns all of the values that an object has for each key, which is in lower case.
+func readObject(data []byte) (map[string][]json.RawMessage, error) {
+	// A decoder alone wouldn't notice an object that's cut short, or anything after it.
+	if err := json.Unmarshal(data, &struct{}{}); err != nil {
+		return nil, err
+	}
+	decoder := json.NewDecoder(bytes.NewReader(data))
+	if _, err := decoder.Token(); err != nil {
+		return nil, err
+	}
+
+	values := map[string][]json.RawMessage{}
+	for decoder.More() {
+		token, err := decoder.Token()
+		if err != nil {
+			return nil, err
+		}
+		var value json.RawMessage
+		if err := decoder.Decode(&value); err != nil {
+			return nil, err
+		}
+		key := strings.ToLower(token.(string))
+		values[key] = append(values[key], value)
+	}
+	return values, nil
+}
+
+func readField(key string, value json.RawMessage, into reflect.Value) error {
+	if err := json.Unmarshal(value, into.Addr().Interface()); err != nil {
+		return err
+	}
+
+	// Go writes an empty list as null, so that's the only kind of field that may be.
+	if string(value) == "null" && into.Kind() != reflect.Slice {
+		return fmt.Errorf("%q is null", key)
+	}
+
+	// Go would replace the bad bytes, and the name would then match nothing in the terms.
+	if into.Kind() == reflect.String && !utf8.Valid(value) {
+		return fmt.Errorf("%q has to be saved as UTF-8, and %+q isn't", key, value)
+	}
+	return nil
+}
+
+func excerpt(data []byte) string {
+	return fmt.Sprintf("%.120s", bytes.Join(bytes.Fields(data), []byte(" ")))
 }

@@ -66,3 +66,15 @@ func TestACoverTakesNothingFromTheOneBefore(t *testing.T) {
 	noStart := `{"market":"Tacloban","amount":10000,"payments":[]}`
 	expectError[error](t, json.Unmarshal([]byte(noStart), &cover), `"starts" is missing`)
 }
+
+func TestAnEventMayHaveNoStormAndOtherKeys(t *testing.T) {
+	const start = `{"source": "a feed", "ID": "Habagat", "days": {"first": "2027-11-20", "last": "2027-11-20"},
+		"rain": [{"gauge": "Palo", "day": "2027-11-20", "rain_mm": 200, "checked": null}], "track": `
+	for _, end := range []string{"[]}", "null}\n"} {
+		expectEqual(t, must(leyte().Settle(must(ParseEvent([]byte(start+end))), vendor())).Payout, 2000*Peso)
+	}
+	for _, text := range []string{start + "[]", start + "[]} {}", start + "[null]}", "", "null", "[]"} {
+		_, err := ParseEvent([]byte(text))
+		expectError[error](t, err, "")
+	}
+}

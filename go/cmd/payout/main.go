@@ -34,7 +34,7 @@ func run(out io.Writer, termsFile, eventFile, membersFile string) error {
 	if err != nil {
 		return err
 	}
-	event, err := load(eventFile, readEvent)
+	event, err := load(eventFile, typhoon.ParseEvent)
 	if err != nil {
 		return err
 	}
@@ -73,19 +73,6 @@ func readJSON[T any](data []byte) (value T, err error) {
 }
 
 func readTerms(data []byte) (*typhoon.Terms, error) { return typhoon.Compile(string(data)) }
-
-func readEvent(data []byte) (*typhoon.Event, error) {
-	records, err := readJSON[struct {
-		ID    string
-		Days  typhoon.Days
-		Track []typhoon.Fix
-		Rain  []typhoon.Reading
-	}](data)
-	if err != nil {
-		return nil, err
-	}
-	return typhoon.NewEvent(records.ID, records.Days, records.Track, records.Rain)
-}
 
 func printSettlement(out io.Writer, m member, s typhoon.Settlement) {
 	fmt.Fprintf(out, "%s, %s: pay %v (earned %v, cover left %v)\n",
