@@ -2,10 +2,12 @@ package main
 
 import (
 	"encoding/json"
+	"errors"
 	"os"
 	"path/filepath"
 	"regexp"
 	"strings"
+	"syscall"
 	"testing"
 )
 
@@ -112,6 +114,27 @@ func TestNobodyIsPaidAfterASlipInAnyField(t *testing.T) {
 					t.Errorf("members were settled with %.60q at byte %d of %s", slip, at[0], file)
 				}
 			}
+		}
+	}
+}
+
+// A disk has room for this many more bytes.
+type disk struct{ room int }
+
+func (d *disk) Write(data []byte) (int, error) {
+	written := min(len(data), d.room)
+	d.room -= written
+	if written < len(data) {
+		return written, syscall.ENOSPC
+	}
+	return written, nil
+}
+
+func TestAListThatIsCutShortIsAnError(t *testing.T) {
+	size := len(contents(t, "testdata/amihan.txt"))
+	for _, room := range []int{0, size / 2, size - 1} {
+		if err := run(&disk{room}, terms, event, members); !errors.Is(err, syscall.ENOSPC) {
+			t.Errorf("with room for %d of %d bytes, got error %v", room, size, err)
 		}
 	}
 }
