@@ -3,6 +3,7 @@
 package main
 
 import (
+	"bufio"
 	"encoding/json"
 	"errors"
 	"fmt"
@@ -43,7 +44,10 @@ func run(out io.Writer, termsFile, eventFile, membersFile string) error {
 		return err
 	}
 
-	// One member's bad record doesn't hold up the others.
+	// The buffer keeps the first error in writing, and Flush returns it.
+	buffer := bufio.NewWriter(out)
+
+	// A cover that's refused doesn't hold up the others.
 	var refusals []error
 	for _, m := range members {
 		settlement, err := terms.Settle(event, m.Cover)
@@ -51,9 +55,9 @@ func run(out io.Writer, termsFile, eventFile, membersFile string) error {
 			refusals = append(refusals, fmt.Errorf("%s: %w", m.Name, err))
 			continue
 		}
-		printSettlement(out, m, settlement)
+		printSettlement(buffer, m, settlement)
 	}
-	return errors.Join(refusals...)
+	return errors.Join(errors.Join(refusals...), buffer.Flush())
 }
 
 func load[T any](file string, read func([]byte) (T, error)) (value T, err error) {
