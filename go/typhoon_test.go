@@ -88,3 +88,15 @@ func TestQuantitiesPrintExactly(t *testing.T) {
 	expectEqual(t, Rainfall(0).String(), "0 mm")
 	expectEqual(t, Share(1250).String(), "12.5%")
 }
+
+func TestANameThatIsNotUTF8IsQuoted(t *testing.T) {
+	const name, want = "Para\xf1aque", `"Para\xf1aque" isn't UTF-8`
+	_, err := NewEvent(name, amihanDays, nil, nil)
+	expectError[*StoppedError](t, err, want)
+	_, err = NewEvent("Amihan", amihanDays, nil, []Reading{{"Palo", november(20), 0}, {name, november(20), 0}})
+	expectError[*StoppedError](t, err, want)
+	_, err = leyte().Settle(amihan(nil), Cover{Market: name, Starts: november(1)})
+	expectError[*StoppedError](t, err, want)
+	_, err = leyte().Settle(amihan(nil), vendor(Payment{name, amihanDays, Peso}))
+	expectError[*StoppedError](t, err, want)
+}
