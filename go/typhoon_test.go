@@ -75,7 +75,7 @@ func TestBadRecordsAreRefused(t *testing.T) {
 	expectError[*StoppedError](t, rain(Reading{"Palo", day, -999 * Millimeter}), "valid Rainfall")
 	expectError[*StoppedError](t, rain(Reading{"Palo", day, 9999 * Millimeter}), "valid Rainfall")
 	expectError[*StoppedError](t, rain(Reading{"Palo", november(31), 0}), "valid Date")
-	expectError[*StoppedError](t, rain(Reading{"Para\xf1aque", day, 0}), "isn't of its type")
+	expectError[*StoppedError](t, rain(Reading{"Para\xf1aque", day, 0}), "isn't UTF-8")
 
 	_, err := NewEvent("Amihan", Days{november(21), november(19)}, nil, nil)
 	expectError[*StoppedError](t, err, "valid Days")
