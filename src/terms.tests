@@ -94,3 +94,11 @@ test "a tier that pays no more for worse weather is refused" {
   expect slip("450 mm", "45 mm").starts_with("27: this tier adds nothing, since line 29 ")
   expect slip("60% within 50 km at 118", "25% within 50 km at 62") == "it compiled"
 }
+
+test "a character that can't be seen doesn't rename a gauge or hide a tier" {
+  expect slip("Tacloban Airport", "Tacloban\u{a0}Airport")
+    == "6: this line has a character that can't be seen, U+00A0"
+  expect slip("Palo", "Palo\u{200b}") == "7: this line has a character that can't be seen, U+200B"
+  expect slip("300 mm\n", "300 mm  # the middle tier\r")
+    == "28: this line has a character that can't be seen, U+000D"
+}
