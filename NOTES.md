@@ -39,5 +39,8 @@
   A payment of zero is ignored.
 - In the terms, a `#` begins a comment at the start of a line, or where it stands alone. So
   `Pier #2` is a name.
+- Terms are refused if they have a character that can't be seen, other than spaces, tabs and line
+  endings. A comment may have a no-break or zero-width one, but no control character.
+- Spaces and tabs between the words of a name in the terms count as one space.
 - A number with too many decimal places is refused, in the terms and in JSON, and never rounded.
   Pesos, percentages and millimeters have two, kilometers three, and km/h one.

@@ -1,6 +1,7 @@
 // The text of the terms, as sections of lines, and the numbers and dates in those lines.
 
 import time { Date }
+import unicode
 
 // `line` counts from 1. It's none if the problem is with the terms as a whole.
 pub data TermsError { line: Int?, message: Text }
@@ -17,6 +18,11 @@ pub fn sections(text: Str, headings: [Str]) -> List<Section> fails TermsError {
   var found = List<Section>()
   for index, raw in text.trim_prefix(byte_order_mark).lines() {
     words = words_before_comment(raw)
+    if unseen_char(raw, words) is some(c) {
+      message = "this line has a character that can't be seen, U+{Int(c).hex(4).upper_ascii()}"
+      fail TermsError { line: index + 1, message }
+    }
+
     if words.is_empty() { continue }
 
     line = Line { number: index + 1, words }
@@ -37,6 +43,22 @@ fn words_before_comment(line: Str) -> List<Str> {
   var words = line.words().list()
   if words.find("#") is some(at) { words.truncate(at) }
   words
+}
+
+// In a name, one of these would stop it from matching the service's. Even a comment can't hold one
+// that an editor may show as the end of a line, since the next line would be lost in that comment.
+fn unseen_char(line: Str, words: [Str]) -> Char? {
+  for c in line.trim().chars {
+    if c != '\t' and c.is_unsafe_to_print() { return c }
+  }
+
+  for word in words {
+    for c in word.chars {
+      if c.is_space() or unicode.is_default_ignorable(c) { return c }
+    }
+  }
+
+  none
 }
 
 pub fn Section.allow_only(self, keywords: [Str]) fails TermsError {

@@ -102,3 +102,8 @@ test "a character that can't be seen doesn't rename a gauge or hide a tier" {
   expect slip("300 mm\n", "300 mm  # the middle tier\r")
     == "28: this line has a character that can't be seen, U+000D"
 }
+
+test "a comment may have any kind of space, and a line may end in stray carriage returns" {
+  pasted = leyte_terms.replace("Made-up terms", "Made\u{ad}up\u{a0}terms").replace("\n", "\r\r\n")
+  expect Terms.compile(pasted) == Terms.compile(leyte_terms)
+}
