@@ -107,3 +107,8 @@ test "a comment may have any kind of space, and a line may end in stray carriage
   pasted = leyte_terms.replace("Made-up terms", "Made\u{ad}up\u{a0}terms").replace("\n", "\r\r\n")
   expect Terms.compile(pasted) == Terms.compile(leyte_terms)
 }
+
+test "a comment that touches its # doesn't become part of a name" {
+  expect slip("Tacloban Airport", "Tacloban Airport  #main gauge")
+    == "6: put spaces around a # that begins a comment, or a number after one in a name"
+}
