@@ -63,3 +63,37 @@ test "any unseen character, anywhere, is refused or means what it looks like" {
     }
   }
 }
+
+// The terms, with something added to the end of one line.
+fn with_ending(at: Size, ending: Str) -> Text {
+  var lines = text.lines().map(line => "{line}")
+  lines[at].add(ending)
+  lines.join("\n")
+}
+
+test "a comment on any line, however it's spaced, is dropped or refused" {
+  before = each("", " ", "\t")
+  after = each("", " ", "\t")
+  comment = "{before}{each("#", "##", "#-")}{after}{each("", "note", "see # 2", "Ñ", "(2)")}"
+  for at in 0..text.lines().size {
+    compiled = meaning(with_ending(at, comment))
+    expect compiled is none or compiled == meaning(text)
+  }
+}
+
+test "a # that stands alone or begins a line always begins a comment" (note: List<Note>) {
+  words = note.map(word => word.text).join(" ")
+  for at in 0..text.lines().size {
+    for comment in [" # {words}", "\t#\t{words}", "\n#{words}", "\n  #{words}"] {
+      expect meaning(with_ending(at, comment)) == meaning(text)
+    }
+  }
+}
+
+table Note | text: Str {
+  hash     | "#"
+  number   | "#2"
+  tag      | "#note"
+  word     | "note"
+  tier     | "pay 100% at 999 mm"
+}
