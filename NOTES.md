@@ -37,8 +37,6 @@
   days of each payment. If they don't, it's taken for a reused id, and the cover is refused.
 - A cover is refused if its payments already exceed it, or if one is wholly outside the season.
   A payment of zero is ignored.
-- In the terms, a `#` begins a comment at the start of a line, or where it stands alone. So
-  `Pier #2` is a name.
 - Terms are refused if they have a character that can't be seen, other than spaces, tabs and line
   endings. A comment may have a no-break or zero-width one, but no control character.
 - Spaces and tabs between the words of a name in the terms count as one space.

@@ -54,6 +54,8 @@ rain trigger Three-day rain
 
 There can be any number of markets, triggers and tiers, and every trigger applies to every market.
 A mistake is refused with its line number, and so is a tier that pays no more for worse weather.
+A `#` begins a comment at the start of a line, or where it stands alone. In a name it needs a digit
+after it, as in `Pier #2`.
 
 - **A storm tier** is met if, at any one second, the center is that near or nearer and the storm's
   wind is that strong or stronger. Between two fixes, the position and the wind change at a steady

@@ -118,7 +118,22 @@ fn Line.unexpected(self, keywords: [Str]) -> TermsError {
 // A name is the rest of the line, after this many words.
 pub fn Line.name_after(self, count: Size) -> Text fails TermsError {
   if @words.size <= count { fail @error("expected a name after `{@text()}`") }
-  @words[count..].join(" ")
+  name = @words[count..].join(" ")
+  if has_stray_hash(name) {
+    fail @error("put spaces around a # that begins a comment, or a number after one in a name")
+  }
+
+  name
+}
+
+// A # with no number was probably meant to begin a comment. In a gauge's name it would match no
+// reading, and the backup would decide every day.
+fn has_stray_hash(name: Str) -> Bool {
+  for at, byte in name.bytes {
+    if byte == '#' and name.get(at + 1) is not some('0'..='9') { return true }
+  }
+
+  false
 }
 
 pub fn Line.date(self, word: Str) -> Date fails TermsError {
