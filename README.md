@@ -125,7 +125,8 @@ means that it's empty. Other keys are ignored.
 Proved of the Stet code, from the arguments that reach it to the answer that it returns:
 
 - **Terms.** Compiled terms have the season, markets, triggers and tiers that their lines give, with
-  exactly the numbers, dates and names that are written there.
+  exactly the numbers, dates and names that are written there. No line is passed over: terms with
+  one that isn't understood are refused.
 - **Events.** An event has exactly the id, days, fixes and readings that it was given. It's refused
   just when its id is blank, or two fixes or two readings disagree.
 - **Days.** Only days in the event, in the season and after the trigger's wait are covered. Each

@@ -10,6 +10,7 @@ const headings = ["season", "market", "storm", "rain"]
 
 export fn Terms.compile(text: Str) -> Terms fails TermsError {
   // The terms have every market, trigger and tier in the text, with the numbers that are written.
+  // No line is passed over, so a misspelled `wait` can't lose a waiting period.
   // - Cutting the text into sections, lines and words is only tested.
   claim if succeeds { result.is_read_from(source.sections(text, headings)) }
 
@@ -55,7 +56,7 @@ fn missing(what: Str) -> TermsError {
 }
 
 fn read_season(section: Section) -> Days {
-  claim if succeeds { is_season(section.heading, result) }
+  claim if succeeds { is_season(section, result) }
 
   line = section.heading
   [_, from, "to", to] = line.words else fail line.expected("season 2027-06-01 to 2027-12-31")

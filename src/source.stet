@@ -61,7 +61,13 @@ fn unseen_char(line: Str, words: [Str]) -> Char? {
   none
 }
 
+pub spec fn Section.has_only(self, keywords: [Str]) -> Bool {
+  every line in @details { keywords.has(line.words[0]) }
+}
+
 pub fn Section.allow_only(self, keywords: [Str]) fails TermsError {
+  claim succeeds == @has_only(keywords)
+
   for line in @details {
     if not keywords.has(line.keyword()) { fail line.unexpected(keywords) }
   }

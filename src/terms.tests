@@ -74,6 +74,8 @@ test "slips in a trigger are refused" {
   expect slip("7 days", "-7 days") == "19: `wait` needs a whole number of days"
   expect slip("7 days", "7 weeks") == "19: expected a line like `wait 3 days`"
   expect slip("wait 7", "total 7") == "19: found `total`, but expected one of: wait, pay"
+  expect slip("wait 14", "wiat 14") == "25: found `wiat`, but expected one of: wait, total, pay"
+  expect slip("rain trigger", "rain") == "24: expected a line like `rain trigger NAME`"
   expect slip("total 3 days", "") == "24: rain trigger Three-day rain has no `total` line"
   expect slip("total 3", "total 0") == "26: a total needs at least 1 day"
   expect slip("pay", "# pay") == "18: storm trigger Typhoon has no `pay` line"

@@ -12,7 +12,7 @@ spec fn Terms.is_read_from(self, sections: [Section]) -> Bool {
 
 spec fn gives_season(sections: [Section], season: Days?) -> Bool {
   match season {
-    some(days) => sections is [only] and is_season(only.heading, days)
+    some(days) => sections is [only] and is_season(only, days)
     none => sections.is_empty()
   }
 }
@@ -36,10 +36,11 @@ spec fn trigger_sections(sections: [Section]) -> [Section] {
   sections.filter(section => section.heading.words[0] is not "season" | "market")
 }
 
-spec fn is_season(line: Line, season: Days) -> Bool {
+spec fn is_season(section: Section, season: Days) -> Bool {
   opaque
 
-  line.words is [_, first, "to", last]
+  section.details.is_empty()
+    and section.heading.words is [_, first, "to", last]
     and Date.parse(first) == season.first
     and Date.parse(last) == season.last
 }
@@ -47,7 +48,8 @@ spec fn is_season(line: Line, season: Days) -> Bool {
 spec fn Market.is_read_from(self, section: Section) -> Bool {
   opaque
 
-  section.lines("at") is [at]
+  section.has_only(["at", "gauge", "backup"])
+    and section.lines("at") is [at]
     and is_place(at, @place)
     and section.lines("gauge") is [gauge]
     and is_name(gauge, 1, @gauges.main)
@@ -69,6 +71,7 @@ spec fn Trigger.is_read_from(self, section: Section) -> Bool {
   waits = section.lines("wait")
   is_name(section.heading, 2, @name)
     and section.heading.words[0] == (if @peril is :storm(_) { "storm" } else { "rain" })
+    and section.heading.words[1] == "trigger"
     and @peril.is_read_from(section)
     and if waits is [wait] {
       is_day_count(wait, @waiting_days)
@@ -80,9 +83,11 @@ spec fn Trigger.is_read_from(self, section: Section) -> Bool {
 spec fn Peril.is_read_from(self, section: Section) -> Bool {
   pays = section.lines("pay")
   match self {
-    :storm(tiers) => tiers.size == pays.size
+    :storm(tiers) => section.has_only(["wait", "pay"])
+      and tiers.size == pays.size
       and every i, tier in tiers { tier.is_read_from(pays[i]) }
-    :rain(length, tiers) => section.lines("total") is [total]
+    :rain(length, tiers) => section.has_only(["wait", "total", "pay"])
+      and section.lines("total") is [total]
       and is_day_count(total, length)
       and tiers.size == pays.size
       and every i, tier in tiers { tier.is_read_from(pays[i]) }
