@@ -2,12 +2,23 @@
 
 ## Open questions for the owner
 - **Who says what one event is?** SPEC.md doesn't. Here the association does: it gives each event
-  an id and a run of days, and the wind and the rain of those days pay once, together. So that the
-  same weather can't be paid for under two ids, a member's paid events may not share a day.
+  an id and a run of days, and the wind and the rain of those days pay once, together. An event is
+  refused for a member who was paid under another id for one of its days.
+- **When an event's days change after it has paid, which days does it hold?** Here it's those that
+  were recorded with its payments above zero. So if a typhoon pays 60%, and is extended to take in
+  rain worth 40%, a second event that's declared on the added days pays that 40% too. And days that
+  are cut from a paid event can't pay under another id. Holding each event's latest days would mend
+  both, but the service would have to pass them in.
 - **Should a total with a missing day pay, if its other days already reach a tier?** Here it doesn't,
   since SPEC.md says that missing rainfall leaves the trigger undecided. If both gauges are lost for
   good, that part stays undecided until the association supplies a reading. Another run of days in
-  the same event still pays if it's complete.
+  the same event still pays if it's complete. So with a missing day and then 500 mm, a member whose
+  wait ended after the missing day is paid, while one of long standing isn't yet.
+- **Should a reading from a gauge that the terms don't name be refused?** Here it's ignored, so that
+  a whole region's feed can be passed in. But if the feed spells a main gauge differently, its
+  backup decides every day, and only the evidence shows that.
+- **Is there a longest gap between two fixes?** Here there's none. If two storms are put in one
+  track, the line from the end of one to the start of the other counts as a storm, and can pay.
 - **Is a backup's reading final?** Here it isn't. If the main gauge's reading for that day comes
   later, it replaces the backup's, so a trigger that was decided can still come to pay more.
 - **What does a waiting period wait for?** Here it runs from the day that a member's cover starts,

@@ -105,8 +105,9 @@ Make the terms and the event once, and settle every member with them, from as ma
 you like. The service has three duties:
 
 1. **Declare each event,** with an id and days that take in both its wind and its rain. Weather
-   outside those days doesn't count. A cover is refused if it was paid for another id on one of the
-   same days. If two storms can't be told apart by day, settle each track in turn under one id.
+   outside those days doesn't count. Never let two events share a day. The library only notices that
+   when one of them has a payment above zero that lists the day, and then it refuses the cover.
+   A track is one storm's. If two can't be told apart by day, settle each in turn under one id.
 2. **Record each payout** in the cover's `Payments`, with that id and those days. Read the payments,
    settle and record in one transaction for each member, since the library only knows what it's told.
 3. **Settle again when late readings arrive.** Only the difference is paid, and nothing is ever
@@ -133,9 +134,10 @@ Proved of the Stet code, from the arguments that reach it to the answer that it 
   runs from midnight to midnight, eight hours ahead of UTC.
 - **Storms.** A storm tier is met exactly when the storm was near and strong enough at some whole
   second of a covered day, including the seconds between two fixes.
-- **Rain.** A rain tier is met exactly when a run of covered days with none missing reaches it. Each
-  day's reading is the main gauge's, or else the named backup's. A finding's missing days are just
-  the covered days that both lack.
+- **Rain.** A rain tier is met exactly when a run of covered days with none missing reaches it. The
+  run has the trigger's number of days, or all the covered days if there are fewer. Each day's
+  reading is the main gauge's, or else the named backup's. A finding's missing days are just the
+  covered days that both lack.
 - **Status.** A trigger is not covered if none of its days are, and undecided if a day is missing
   and a higher tier is still open. Otherwise it's met if the weather met a tier, or else not met.
 - **Payouts.** An event earns the highest tier that it met, across all triggers, and comes with a
@@ -159,13 +161,15 @@ Only tested:
 
 - Cutting the terms into sections, lines and words, and dropping comments. That good terms are
   accepted and mistakes refused, a tier's quoted text, and the wording of errors. Generated terms,
-  with numbers from the whole of their ranges, have to compile to what was written.
+  with numbers from the whole of their ranges, have to compile to what was written. Comments and
+  characters that can't be seen are tried on every line.
 - Which tier or run of days is shown when two tie, and that a finding with no tier shows the nearest
   that the weather came.
 - That whole seasons agree with a plain model, which shares no code with the library.
 - All of the Go code, and the generated C between it and Stet. Its tests pass up to 70,000 payments,
   hundreds of fixes, readings and triggers, long names and the largest amounts. They also compare
-  whole seasons with a plain ledger, and share one event among goroutines.
+  whole seasons with a plain ledger, share one event among goroutines, and make slips in each field
+  of the JSON.
 
 Checked on every call: names and ids are UTF-8, dates exist, dates and times are in the years 0 to
 9999, a run of days doesn't end before it starts, amounts aren't negative, coordinates are within

@@ -78,8 +78,7 @@ test "each trigger has its own waiting period" {
   expect settle(leyte, amihan(typhoon_track(), [100, 300, 100]), cover).payout == Amount(payout)
 }
 
-fn refusal(cover: Cover) -> Text {
-  event = amihan([], [])
+fn refusal(cover: Cover, event: Event = amihan([], [])) -> Text {
   _ = settle(leyte, event, cover) catch e { return e.message }
   "it was settled"
 }
@@ -102,4 +101,41 @@ test "a cover that can't be settled safely is refused" {
 
 test "an event that paid nothing doesn't stand in another's way" {
   expect refusal(member([paid("Habagat", 15, 19, 0)])) == "it was settled"
+}
+
+// The rest show what happens today in cases that NOTES.md puts to the owner.
+
+test "only the days of a payment above zero keep another event from paying" {
+  rain = readings("Tacloban Airport", 19, [0, 0, 100, 100, 100])
+  extended = Event("Amihan", november_days(19, 23), typhoon_track(), rain)
+  first = paid("Amihan", 19, 20, 6000)
+  expect settle(leyte, extended, member([first])).payout == 0
+
+  rains = Event("Rains", november_days(21, 23), [], rain)
+  nothing_more = paid("Amihan", 19, 23, 0)
+  expect settle(leyte, rains, member([first, nothing_more])).payout == 4000
+  expect refusal(member([first, nothing_more, paid("Rains", 21, 23, 4000)]), extended)
+    == "Amihan shares a day with Rains (2027-11-21 to 2027-11-23), which was already paid"
+
+  // Cutting an event's days short doesn't free those that it was paid for.
+  expect refusal(member([paid("Amihan", 19, 23, 6000), paid("Amihan", 19, 20, 0)]), rains)
+    == "Rains shares a day with Amihan (2027-11-19 to 2027-11-23), which was already paid"
+}
+
+test "a missing day holds up a member who is covered for it, and not one who was still waiting" {
+  event = amihan([], [none, 500, 0])
+  veteran = settle(leyte, event, member())
+  expect veteran.payout == 0 and veteran.undecided == 7500
+  expect settle(leyte, event, Cover { ..member(), starts: november(6) }).payout == 7500
+}
+
+test "a misspelled main gauge is taken for one that missed its days" {
+  rain = readings("Tacloban airport", 19, [200, 200, 200]) + readings("Palo", 19, [1, 1, 1])
+  settlement = settle(leyte, Event("Amihan", november_days(19, 21), [], rain), member())
+  expect settlement.payout == 0 and settlement.undecided == 0
+}
+
+test "two storms in one track are joined, however far apart they are" {
+  track = [fix_at(10, 0, -282, 1244, 200), fix_at(30, 0, 1718, 1244, 200)]
+  expect settle(leyte, amihan(track, []), member()).payout == 10_000
 }
