@@ -12,8 +12,8 @@
 - **Should a total with a missing day pay, if its other days already reach a tier?** Here it doesn't,
   since SPEC.md says that missing rainfall leaves the trigger undecided. If both gauges are lost for
   good, that part stays undecided until the association supplies a reading. Another run of days in
-  the same event still pays if it's complete. So with a missing day and then 500 mm, a member whose
-  wait ended after the missing day is paid, while one of long standing isn't yet.
+  the same event still pays if it's complete. This can look unfair: after a missing day and then
+  500 mm, a member whose wait ended between them is paid, while one of long standing isn't yet.
 - **Should a reading from a gauge that the terms don't name be refused?** Here it's ignored, so that
   a whole region's feed can be passed in. But if the feed spells a main gauge differently, its
   backup decides every day, and only the evidence shows that.
