@@ -103,6 +103,25 @@ test "an event that paid nothing doesn't stand in another's way" {
   expect refusal(member([paid("Habagat", 15, 19, 0)])) == "it was settled"
 }
 
+test "rain that a paid event was extended over isn't paid again under another id" {
+  payments = [paid("Amihan", 19, 20, 6000), paid("Amihan", 19, 23, 0)]
+  cover = member(if each(false, true) { payments.reversed() } else { payments })
+
+  rain = readings("Tacloban Airport", 19, [0, 0, 100, 100, 100, 100, 100, 100])
+  expect refusal(cover, Event("Rains", november_days(21, 23), [], rain))
+    == "Rains shares a day with Amihan (2027-11-19 to 2027-11-23), which was already paid"
+
+  extended = settle(leyte, Event("Amihan", november_days(19, 23), [], rain), cover)
+  expect extended.earned == 4000 and extended.payout == 0
+  expect settle(leyte, Event("Rains", november_days(24, 26), [], rain), cover).payout == 4000
+}
+
+test "an id with only zeros holds no days, though another id has paid" {
+  cover = member([paid("Amihan", 19, 20, 6000), paid("Habagat", 21, 23, 0)])
+  rain = readings("Tacloban Airport", 21, [100, 100, 100])
+  expect settle(leyte, Event("Rains", november_days(21, 23), [], rain), cover).payout == 4000
+}
+
 // The rest show what happens today in cases that NOTES.md puts to the owner.
 
 test "only the days of a payment above zero keep another event from paying" {
