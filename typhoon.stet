@@ -49,6 +49,17 @@ pub spec fn owed(cover: Cover, event: Event, share: Share) -> Int {
 export fn settle(terms: Terms, event: Event, cover: Cover) -> Settlement fails CoverError {
   claim succeeds == (terms.markets.has(cover.market) and cover.is_consistent(terms.season, event))
 
+  // No event is settled on a day that the payments list under another one that has paid.
+  claim if succeeds {
+    every paid in cover.payments {
+      every listed in cover.payments {
+        if paid.amount > 0 and listed.event == paid.event and listed.days.overlaps(event.days) {
+          paid.event == event.id
+        }
+      }
+    }
+  }
+
   // A season's payouts never exceed the cover.
   claim if succeeds {
     cover.paid() + result.payout.units + result.cover_left.units == cover.amount.units
