@@ -4,11 +4,6 @@
 - **Who says what one event is?** SPEC.md doesn't. Here the association does: it gives each event
   an id and a run of days, and the wind and the rain of those days pay once, together. An event is
   refused for a member who was paid under another id for one of its days.
-- **When an event's days change after it has paid, which days does it hold?** Here it's those that
-  were recorded with its payments above zero. So if a typhoon pays 60%, and is extended to take in
-  rain worth 40%, a second event that's declared on the added days pays that 40% too. And days that
-  are cut from a paid event can't pay under another id. Holding each event's latest days would mend
-  both, but the service would have to pass them in.
 - **Should a total with a missing day pay, if its other days already reach a tier?** Here it doesn't,
   since SPEC.md says that missing rainfall leaves the trigger undecided. If both gauges are lost for
   good, that part stays undecided until the association supplies a reading. Another run of days in
@@ -35,6 +30,7 @@
 5. Weather in my waiting period, or outside the season, earns nothing.
 6. Every payout comes with a measurement that meets the tier that was paid.
 7. My terms mean what they say, and a valid cover is always settled.
+8. No event pays me while it shares a day with one that has paid me, as my payments list them.
 
 ## Other rules
 - A share of the cover is rounded down to the centavo.
@@ -47,7 +43,9 @@
 - An event's days may be extended or corrected after it has paid, if they still share a day with the
   days of each payment. If they don't, it's taken for a reused id, and the cover is refused.
 - A cover is refused if its payments already exceed it, or if one is wholly outside the season.
-  A payment of zero is ignored.
+- An id with any payment above zero holds all the days that are listed under it, with zeros too, so
+  days that are cut from a paid event stay held while a payment lists them. In every other respect a
+  zero is ignored, and an id with only zeros holds nothing.
 - Terms are refused if they have a character that can't be seen, other than spaces, tabs and line
   endings. A comment may have a no-break or zero-width one, but no control character.
 - Spaces and tabs between the words of a name in the terms count as one space.

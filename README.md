@@ -102,15 +102,18 @@ func settle(termsText string) (typhoon.Settlement, error) {
 ```
 
 Make the terms and the event once, and settle every member with them, from as many goroutines as
-you like. The service has three duties:
+you like. The service has four duties:
 
 1. **Declare each event,** with an id and days that take in both its wind and its rain. Weather
    outside those days doesn't count. Never let two events share a day. The library only notices that
-   when one of them has a payment above zero that lists the day, and then it refuses the cover.
+   when one of them has paid the member and a payment lists that day, and then it refuses the cover.
    A track is one storm's. If two can't be told apart by day, settle each in turn under one id.
 2. **Record each payout** in the cover's `Payments`, with that id and those days. Read the payments,
    settle and record in one transaction for each member, since the library only knows what it's told.
-3. **Settle again when late readings arrive.** Only the difference is paid, and nothing is ever
+3. **Keep a payment of zero with each event's latest days** among each member's `Payments`. An id
+   with any payment above zero holds all the days that are listed under it, with zeros too. Without
+   that zero, the days that a paid event was extended over could pay again under another id.
+4. **Settle again when late readings arrive.** Only the difference is paid, and nothing is ever
    taken back. `Undecided` is the most that readings for the missing days could add. A correction, or
    a main gauge's late reading that replaces its backup's, can add more, so settle again even if
    `Undecided` was zero.
@@ -145,6 +148,8 @@ Proved of the Stet code, from the arguments that reach it to the answer that it 
   up to that amount and no further, unless the cover runs out first. Once it's recorded, settling
   the same event again pays nothing. However often an event is corrected, it's paid no more in all
   than the highest tier that any version of it met.
+- **Shared days.** A cover is refused if one of the event's days is listed, even with a zero, under
+  another id that has a payment above zero. A zero gets a cover refused in no other way.
 - **The cover.** The season's payments, the payout and the cover that's left add up to the cover, to
   the centavo.
 - **`Undecided`** is exactly what the top tier of the rain triggers with a missing day would add to

@@ -113,6 +113,8 @@ test "rain that a paid event was extended over isn't paid again under another id
 
   extended = settle(leyte, Event("Amihan", november_days(19, 23), [], rain), cover)
   expect extended.earned == 4000 and extended.payout == 0
+  with_wind = Event("Amihan", november_days(19, 23), typhoon_track(), rain)
+  expect settle(leyte, with_wind, member(payments[..1])).payout == 0
   expect settle(leyte, Event("Rains", november_days(24, 26), [], rain), cover).payout == 4000
 }
 
@@ -122,24 +124,25 @@ test "an id with only zeros holds no days, though another id has paid" {
   expect settle(leyte, Event("Rains", november_days(21, 23), [], rain), cover).payout == 4000
 }
 
-// The rest show what happens today in cases that NOTES.md puts to the owner.
-
-test "only the days of a payment above zero keep another event from paying" {
-  rain = readings("Tacloban Airport", 19, [0, 0, 100, 100, 100])
-  extended = Event("Amihan", november_days(19, 23), typhoon_track(), rain)
-  first = paid("Amihan", 19, 20, 6000)
-  expect settle(leyte, extended, member([first])).payout == 0
-
-  rains = Event("Rains", november_days(21, 23), [], rain)
-  nothing_more = paid("Amihan", 19, 23, 0)
-  expect settle(leyte, rains, member([first, nothing_more])).payout == 4000
-  expect refusal(member([first, nothing_more, paid("Rains", 21, 23, 4000)]), extended)
+test "a paid event can't be extended over days that another has paid for" {
+  cover =
+    member([paid("Amihan", 19, 20, 6000), paid("Amihan", 19, 23, 0), paid("Rains", 21, 23, 4000)])
+  expect refusal(cover, Event("Amihan", november_days(19, 23), typhoon_track(), []))
     == "Amihan shares a day with Rains (2027-11-21 to 2027-11-23), which was already paid"
-
-  // Cutting an event's days short doesn't free those that it was paid for.
-  expect refusal(member([paid("Amihan", 19, 23, 6000), paid("Amihan", 19, 20, 0)]), rains)
-    == "Rains shares a day with Amihan (2027-11-19 to 2027-11-23), which was already paid"
 }
+
+test "days that are cut from a paid event stay held while a payment lists them" {
+  rains = Event("Rains", november_days(21, 23), [], [])
+  cut = paid("Amihan", 19, 20, 0)
+  held = "Rains shares a day with Amihan (2027-11-19 to 2027-11-23), which was already paid"
+  expect refusal(member([paid("Amihan", 19, 23, 6000), cut]), rains) == held
+
+  first = paid("Amihan", 19, 20, 6000)
+  expect refusal(member([first, paid("Amihan", 19, 23, 0), cut]), rains) == held
+  expect refusal(member([first, cut]), rains) == "it was settled"
+}
+
+// The rest show what happens today in cases that NOTES.md puts to the owner.
 
 test "a missing day holds up a member who is covered for it, and not one who was still waiting" {
   event = amihan([], [none, 500, 0])

@@ -80,6 +80,21 @@ func TestEveryPaymentCounts(t *testing.T) {
 	}
 }
 
+func TestOnePaidIDAmongManyZerosHoldsItsDays(t *testing.T) {
+	terms, event := percentTerms(), eventEarning(1, "Rains", seasonDays(5, 6))
+	cover := plazaCover(10_000 * Peso)
+	for n := range 35_000 {
+		cover.Payments = append(cover.Payments,
+			Payment{fmt.Sprint("Unpaid ", n), seasonDays(0, 5), 0},
+			Payment{fmt.Sprint("Paid ", n), seasonDays(0, 4), Centavo})
+	}
+	expectEqual(t, must(terms.Settle(event, cover)).Payout, 100*Peso)
+
+	cover.Payments = append(cover.Payments, Payment{"Paid 34999", seasonDays(0, 5), 0})
+	_, err := terms.Settle(event, cover)
+	expectError[*CoverError](t, err, "Rains shares a day with Paid 34999")
+}
+
 // Events are settled again and again, in any order, as their records are corrected up and down.
 // Between calls the cover is kept as JSON, as a service might keep it.
 func TestSeasonsPayWhatALedgerDoes(t *testing.T) {

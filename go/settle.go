@@ -14,11 +14,12 @@ type Cover struct {
 	Amount Money  `json:"amount"`
 	// Starts is the day that the waiting periods count from.
 	Starts Date `json:"starts"`
-	// Payments has to list everything that this cover has paid.
+	// Payments has to list everything that this cover has paid, and a zero with each event's latest days.
 	Payments []Payment `json:"payments"`
 }
 
-// A Payment is an earlier payout, with the id and the days of its event.
+// A Payment is an earlier payout, with the id and the days of its event. An id with any payment above
+// zero holds all the days that are listed under it, with zeros too, against every other event.
 type Payment struct {
 	Event  string `json:"event"`
 	Days   Days   `json:"days"`

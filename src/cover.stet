@@ -7,7 +7,7 @@ import ./money { Account, Amount }
 
 pub data Cover { market: Text, amount: Amount, starts: Date, payments: List<Payment> }
 
-// An earlier payout, with the id and the days of its event.
+// An earlier payout, with the id and the days of its event. One of zero only lists those days.
 pub data Payment { event: Text, days: Days, amount: Amount }
 
 pub data CoverError { message: Text }
@@ -19,9 +19,20 @@ pub spec fn Cover.paid_for(self, event: Event) -> Int {
   @payments.sum(payment => if payment.event == event.id { payment.amount.units } else { 0 })
 }
 
+spec fn Cover.has_paid(self, id: Text) -> Bool {
+  any payment in @payments { payment.event == id and payment.amount > 0 }
+}
+
+// Whether one of the event's days is listed under another id that has paid.
+spec fn Cover.is_held_against(self, event: Event) -> Bool {
+  any listed in @payments {
+    listed.event != event.id and listed.days.overlaps(event.days) and @has_paid(listed.event)
+  }
+}
+
 // Whether the payments fit the cover and the season, and agree with the event about its days.
 pub spec fn Cover.is_consistent(self, season: Days, event: Event) -> Bool {
-  @paid() <= @amount.units and every payment in @payments {
+  @paid() <= @amount.units and not @is_held_against(event) and every payment in @payments {
     payment.amount == 0
       or (payment.days.overlaps(season)
         and (payment.event == event.id) == payment.days.overlaps(event.days))
@@ -52,7 +63,24 @@ pub fn Cover.account(self, season: Days, event: Event) -> Account fails CoverErr
     if payment.event == event.id { for_event += payment.amount }
   }
 
+  if @holder(event) is some(listed) {
+    fail CoverError { message: listed.shared_day_message(event) }
+  }
+
   Account { cover: @amount, paid_in_season: in_season, paid_for_event: for_event }
+}
+
+// Returns a payment, even of zero, that lists one of the event's days under another id that has
+// paid.
+fn Cover.holder(self, event: Event) -> Payment? {
+  claim (result is not none) == @is_held_against(event)
+
+  sharing =
+    @payments.filter(listed => listed.event != event.id and listed.days.overlaps(event.days))
+  if sharing.is_empty() { return none }
+
+  paid_ids = Set.of(@payments.filter(payment => payment.amount > 0).map(payment => payment.event))
+  sharing.first_where(listed => paid_ids.has(listed.event))
 }
 
 // Carrying on after one of these would pay for the same weather twice, or hold back what is due.
@@ -63,7 +91,11 @@ fn Payment.conflict(self, season: Days, event: Event) -> Text? {
 
   match (@event == event.id, @days.overlaps(event.days)) {
     (true, false) => "{@event} was paid for other days ({@days}), so this event needs its own id"
-    (false, true) => "{event.id} shares a day with {@event} ({@days}), which was already paid"
+    (false, true) => @shared_day_message(event)
     (true, true) | (false, false) => none
   }
+}
+
+fn Payment.shared_day_message(self, event: Event) -> Text {
+  "{event.id} shares a day with {@event} ({@days}), which was already paid"
 }
