@@ -179,4 +179,9 @@ Only tested:
 Checked on every call: names and ids are UTF-8, dates exist, dates and times are in the years 0 to
 9999, a run of days doesn't end before it starts, amounts aren't negative, coordinates are within
 ±10,000 km, wind is 0 to 500 km/h, and a day's rain is 0 to 5,000 mm. Anything else is a
-`StoppedError`.
+`StoppedError`, which gives the first bad record, its value and what's allowed. That wording is only
+tested, for each field at both ends of its range:
+
+```text
+rain[7], the reading of gauge "Guiuan" for 2027-11-19: the rain is 9999 mm, and has to be 0 to 5000 mm
+```

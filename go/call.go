@@ -6,11 +6,8 @@ package typhoon
 import "C"
 
 import (
-	"cmp"
 	_ "embed"
-	"fmt"
 	"runtime"
-	"unicode/utf8"
 	"unsafe"
 )
 
@@ -41,21 +38,15 @@ func call(export func(*C.typhoon_Heap, *loan) C.typhoon_TryStatus) (heap, error)
 	clear(unsafe.Slice((*byte)(unsafe.Pointer(memory.c)), C.sizeof_typhoon_Heap))
 	if export(memory.c, &lent) != C.typhoon_RETURNED {
 		defer memory.free()
-		return heap{}, &StoppedError{Reason: cmp.Or(lent.problem, C.GoString(C.typhoon_stopped()))}
+		return heap{}, &StoppedError{Reason: C.GoString(C.typhoon_stopped())}
 	}
 	return memory, nil
 }
 
 // A loan pins the Go memory that the library reads during one call.
-type loan struct {
-	runtime.Pinner
-	problem string // The library stops at text that isn't UTF-8, but doesn't say that, or which text.
-}
+type loan struct{ runtime.Pinner }
 
 func (l *loan) str(s string) C.typhoon_Str {
-	if l.problem == "" && !utf8.ValidString(s) {
-		l.problem = fmt.Sprintf("%q isn't UTF-8", s)
-	}
 	data, size := lend(l, []byte(s))
 	return C.typhoon_Str{data: (*C.char)(unsafe.Pointer(data)), size: size}
 }

@@ -44,7 +44,7 @@ func (d Date) MarshalText() ([]byte, error) { return []byte(d.String()), nil }
 func (d *Date) UnmarshalText(text []byte) error {
 	day, err := time.Parse(time.DateOnly, string(text))
 	if err != nil {
-		return err
+		return fmt.Errorf("%w (it has to be %s)", err, allowedDate)
 	}
 	d.Year, d.Month, d.Day = day.Date()
 	return nil
@@ -90,7 +90,11 @@ func readRecord[T any](data []byte, into *T) error {
 		case 0:
 			problems = append(problems, fmt.Errorf("%q is missing from %s", key, excerpt(data)))
 		case 1:
-			problems = append(problems, readField(key, found[0], fields.Field(i)))
+			err := readField(key, found[0], fields.Field(i))
+			if err != nil && fields.Field(i).Kind() != reflect.Slice { // A list's records name themselves.
+				err = fmt.Errorf("%w, in %s", err, excerpt(data))
+			}
+			problems = append(problems, err)
 		default:
 			problems = append(problems, fmt.Errorf("%q is repeated in %s", key, excerpt(data)))
 		}

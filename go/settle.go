@@ -4,6 +4,7 @@ package typhoon
 import "C"
 
 import (
+	"cmp"
 	"runtime"
 	"time"
 )
@@ -105,7 +106,7 @@ func (t *Terms) Settle(event *Event, cover Cover) (Settlement, error) {
 		return C.typhoon_try_settle(h, t.handle, event.handle, l.cover(cover), &result)
 	})
 	if err != nil {
-		return Settlement{}, err
+		return Settlement{}, cmp.Or(blameCover(cover), err)
 	}
 	defer memory.free()
 

@@ -94,10 +94,10 @@ func TestBadCoversAreRefused(t *testing.T) {
 	}
 	expectError[*CoverError](t, settle(Cover{Starts: november(1)}), "no market")
 	expectError[*CoverError](t, settle(vendor(Payment{"amihan", amihanDays, Peso})), "shares a day")
-	expectError[*StoppedError](t, settle(vendor(Payment{"Amihan", amihanDays, -Peso})), "valid Amount")
+	expectError[*StoppedError](t, settle(vendor(Payment{"Amihan", amihanDays, -Peso})), "can't be negative")
 
 	// A forgotten start mustn't skip the waiting period.
-	expectError[*StoppedError](t, settle(Cover{Market: "Tacloban", Amount: Peso}), "valid Month")
+	expectError[*StoppedError](t, settle(Cover{Market: "Tacloban", Amount: Peso}), "0000-00-00 has to be a date")
 }
 
 // Calls that stop, and events that are collected, mustn't disturb what the others are reading.
@@ -111,7 +111,7 @@ func TestGoroutinesShareTermsAndAnEvent(t *testing.T) {
 			defer group.Done()
 			for i := range 500 {
 				_, err := terms.Settle(shared, vendor(Payment{"Amihan", amihanDays, -Peso}))
-				expectError[*StoppedError](t, err, "valid Amount")
+				expectError[*StoppedError](t, err, "can't be negative")
 				expectEqual(t, must(terms.Settle(shared, vendor())), want)
 				expectEqual(t, must(terms.Settle(amihan(amihanRain), vendor())), want)
 				if i%100 == 0 {

@@ -8,6 +8,7 @@ package typhoon
 import "C"
 
 import (
+	"cmp"
 	"fmt"
 	"runtime"
 	"unicode/utf8"
@@ -32,7 +33,8 @@ type EventError struct{ Message string }
 func (e *EventError) Error() string { return e.Message }
 
 // A StoppedError says that the library gave up on a call, usually because an argument was out of
-// its range, such as a negative amount or a date that doesn't exist. Other calls aren't affected.
+// its range, such as a negative amount or a date that doesn't exist. Reason then gives the record,
+// its value and what's allowed. Other calls aren't affected.
 type StoppedError struct{ Reason string }
 
 func (e *StoppedError) Error() string { return e.Reason }
@@ -91,7 +93,7 @@ func NewEvent(id string, days Days, track []Fix, rain []Reading) (*Event, error)
 		return C.typhoon_try_Event_new(h, l.str(id), &period, fixes, readings, &result)
 	})
 	if err != nil {
-		return nil, err
+		return nil, cmp.Or(blameEvent(id, days, track, rain), err)
 	}
 	if result.kind != C.typhoon_EventOrEventError_ok {
 		defer memory.free()

@@ -66,19 +66,19 @@ func TestBadRecordsAreRefused(t *testing.T) {
 	expectEqual(t, track(Fix{noon, 10_000 * Kilometer, -10_000 * Kilometer, 500 * KPH}), nil)
 	expectError[*EventError](t, track(Fix{}), "track[0] has no time")
 	expectError[*EventError](t, track(Fix{At: noon}, Fix{At: noon, East: Meter}), "two different fixes")
-	expectError[*StoppedError](t, track(Fix{At: noon, Wind: 999 * KPH}), "valid Wind")
-	expectError[*StoppedError](t, track(Fix{At: noon, East: 10_001 * Kilometer}), "valid Coordinate")
-	expectError[*StoppedError](t, track(Fix{At: noon.AddDate(8000, 0, 0)}), "valid UnixTime")
+	expectError[*StoppedError](t, track(Fix{At: noon, Wind: 999 * KPH}), "0 to 500 km/h")
+	expectError[*StoppedError](t, track(Fix{At: noon, East: 10_001 * Kilometer}), "-10000 to 10000 km")
+	expectError[*StoppedError](t, track(Fix{At: noon.AddDate(8000, 0, 0)}), "a time has to be in the years")
 
 	expectEqual(t, rain(Reading{"Palo", day, 5000 * Millimeter}), nil)
 	expectError[*EventError](t, rain(Reading{"Palo", day, 0}, Reading{"Palo", day, 1}), "gauge Palo")
-	expectError[*StoppedError](t, rain(Reading{"Palo", day, -999 * Millimeter}), "valid Rainfall")
-	expectError[*StoppedError](t, rain(Reading{"Palo", day, 9999 * Millimeter}), "valid Rainfall")
-	expectError[*StoppedError](t, rain(Reading{"Palo", november(31), 0}), "valid Date")
+	expectError[*StoppedError](t, rain(Reading{"Palo", day, -999 * Millimeter}), "0 to 5000 mm")
+	expectError[*StoppedError](t, rain(Reading{"Palo", day, 9999 * Millimeter}), "0 to 5000 mm")
+	expectError[*StoppedError](t, rain(Reading{"Palo", november(31), 0}), "a date that exists")
 	expectError[*StoppedError](t, rain(Reading{"Para\xf1aque", day, 0}), "isn't UTF-8")
 
 	_, err := NewEvent("Amihan", Days{november(21), november(19)}, nil, nil)
-	expectError[*StoppedError](t, err, "valid Days")
+	expectError[*StoppedError](t, err, "can't end before")
 }
 
 func TestQuantitiesPrintExactly(t *testing.T) {
