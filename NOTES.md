@@ -1,38 +1,28 @@
 # Notes
 
-## Open questions for the owner
-- **Who says what one event is?** SPEC.md doesn't. Here the association does: it gives each event
-  an id and a run of days, and the wind and the rain of those days pay once, together. An event is
-  refused for a member who was paid under another id for one of its days.
-- **Should a total with a missing day pay, if its other days already reach a tier?** Here it doesn't,
-  since SPEC.md says that missing rainfall leaves the trigger undecided. If both gauges are lost for
-  good, that part stays undecided until the association supplies a reading. Another run of days in
-  the same event still pays if it's complete. This can look unfair: after a missing day and then
-  500 mm, a member whose wait ended between them is paid, while one of long standing isn't yet.
-- **Should a reading from a gauge that the terms don't name be refused?** Here it's ignored, so that
-  a whole region's feed can be passed in. But if the feed spells a main gauge differently, its
-  backup decides every day, and only the evidence shows that.
-- **Is there a longest gap between two fixes?** Here there's none. If two storms are put in one
-  track, the line from the end of one to the start of the other counts as a storm, and can pay.
-- **Is a backup's reading final?** Here it isn't. If the main gauge's reading for that day comes
-  later, it replaces the backup's, so a trigger that was decided can still come to pay more.
-- **What does a waiting period wait for?** Here it runs from the day that a member's cover starts,
-  and each trigger has its own. It isn't a pause between two payouts.
-- **Is money taken back when a corrected record earns less?** Here it isn't. The payout is then zero,
-  and what was paid still counts against the cover.
-
 ## Rules that must always hold
 1. A storm that passes close to my market between two recorded positions still counts.
 2. One event pays me its highest tier and no more, however often it's settled.
 3. My payouts for a season never exceed my cover, to the centavo.
-4. Missing rainfall is never guessed. It comes from the named backup gauge, or the trigger is left
-   undecided.
+4. Rain that was measured pays the tier that it reaches, and missing rain is never guessed.
 5. Weather in my waiting period, or outside the season, earns nothing.
 6. Every payout comes with a measurement that meets the tier that was paid.
 7. My terms mean what they say, and a valid cover is always settled.
 8. No event pays me while it shares a day with one that has paid me, as my payments list them.
+9. A reading that fills a missing day never lowers my payout, or adds more than was undecided.
 
 ## Other rules
+- The association declares the events. It gives each an id and a run of days, and the wind and the
+  rain of those days pay once, together.
+- A wait runs from the day that the cover starts. It isn't a pause between two payouts.
+- A main gauge's late reading replaces its backup's.
+- Nothing is taken back. If a corrected record earns less, the payout is zero, and what was paid still
+  counts against the cover.
+- A gauge that the terms don't name is ignored, though its readings have to be in range and agree.
+- A run of days is totaled over those that have a reading, and one with no reading has no total. The
+  evidence is the run with the largest total, and lists only real readings.
+- Fixes that follow each other in time may be 24 hours apart at most. A longer gap refuses the whole
+  event, even outside its days. The refusal gives both times of the earliest such gap, in UTC.
 - A share of the cover is rounded down to the centavo.
 - A tie goes to the first trigger or tier in the terms, and to the earliest run of days.
 - Fixes and readings may be repeated. Two that disagree about the same second, or the same gauge and
