@@ -62,9 +62,9 @@ after it, as in `Pier #2`.
   rate. Distances are rounded down to the meter.
 - **A rain tier** is met if that many days in a row have that much rain or more. If fewer days of
   the event are covered, those are totaled.
-- **A missing day** is taken from the backup gauge. If that has none either, no run with that day is
-  totaled, and the trigger is undecided. A complete run still earns its tier, and if that's the top
-  tier, the trigger is decided.
+- **A missing day** is taken from the backup gauge. If that has none either, a run is totaled over its
+  other days, and pays the tier that they reach. A run with no reading has no total. The trigger is
+  undecided while a covered day is missing and a higher tier is open.
 - **A wait** counts from the start of the member's cover. With `wait 7 days`, a cover that starts on
   the 1st counts weather from the 8th. Days run from midnight to midnight in Philippine time.
 
@@ -118,7 +118,8 @@ you like. The service has four duties:
    a main gauge's late reading that replaces its backup's, can add more, so settle again even if
    `Undecided` was zero.
 
-Ids, markets and gauges are matched exactly as they're spelled.
+Ids, markets and gauges are matched exactly as they're spelled. A gauge that the terms don't name is
+ignored, so **if the feed misspells a main gauge, its backup decides,** and only the evidence shows it.
 
 The records can also be read from JSON like that in examples/: an event by `ParseEvent`, and a cover
 by `json.Unmarshal`. Each field has to be there exactly once, and only a list may be `null`, which
@@ -137,10 +138,11 @@ Proved of the Stet code, from the arguments that reach it to the answer that it 
   runs from midnight to midnight, eight hours ahead of UTC.
 - **Storms.** A storm tier is met exactly when the storm was near and strong enough at some whole
   second of a covered day, including the seconds between two fixes.
-- **Rain.** A rain tier is met exactly when a run of covered days with none missing reaches it. The
-  run has the trigger's number of days, or all the covered days if there are fewer. Each day's
-  reading is the main gauge's, or else the named backup's. A finding's missing days are just the
-  covered days that both lack.
+- **Rain.** A rain tier is met exactly when a run of covered days has a reading, and its readings
+  reach that tier. The run has the trigger's number of days, missing ones included, or all the covered
+  days if there are fewer. Each day's reading is the main gauge's, or else the named backup's. The
+  evidence is all the readings of one run, and nothing else. A finding's missing days are just the
+  covered days that both gauges lack.
 - **Status.** A trigger is not covered if none of its days are, and undecided if a day is missing
   and a higher tier is still open. Otherwise it's met if the weather met a tier, or else not met.
 - **Payouts.** An event earns the highest tier that it met, across all triggers, and comes with a

@@ -10,8 +10,8 @@ import ./src/finding { Measurement, awaits, covered_days, decide, earns }
 import ./src/leg { Fix, Leg }
 import ./src/money { Amount, Share }
 import ./src/rain {
-  DailyRain, Reading, Total, filling_gaps_keeps_runs, is_missing, records_follow_readings,
-  stands_for,
+  DailyRain, Gauges, Reading, Records, Total, filling_gaps_keeps_runs, is_missing,
+  records_follow_readings, stands_for,
 }
 import ./src/terms { Market, Peril, StormTier, Terms, Trigger }
 import ./src/track { every_leg_counts, is_leg_of }

@@ -1,6 +1,6 @@
 import ./src/cover { Payment }
 import ./src/leg { Fix }
-import ./src/rain { Rainfall }
+import ./src/rain { Millimeters, Rainfall, Reading }
 import ./src/samples { fix_at, leyte_terms, november, november_days, readings }
 
 const leyte = Terms.compile(leyte_terms) catch e { panic("{e.message}") }
@@ -142,13 +142,50 @@ test "days that are cut from a paid event stay held while a payment lists them" 
   expect refusal(member([first, cut]), rains) == "it was settled"
 }
 
-// The rest show what happens today in cases that NOTES.md puts to the owner.
+fn rained(last: Int, rain: [Reading], payments: [Payment] = []) -> Settlement {
+  settle(leyte, Event("Rains", november_days(19, last), [], rain), member(payments))
+}
 
-test "a missing day holds up a member who is covered for it, and not one who was still waiting" {
-  event = amihan([], [none, 500, 0])
-  veteran = settle(leyte, event, member())
-  expect veteran.payout == 0 and veteran.undecided == 7500
-  expect settle(leyte, event, Cover { ..member(), starts: november(6) }).payout == 7500
+fn Settlement.rain_evidence(self) -> (Millimeters, List<Reading>)? {
+  some(:rain(total)) = @findings[1].outcome.measurement else return none
+  (total.rain, total.days.map(daily => daily.reading))
+}
+
+test "rain that was measured pays, though the storm then destroys both gauges" {
+  rain = readings("Tacloban Airport", 19, [30, 470])
+  settlement = rained(22, rain)
+  expect settlement.payout == 7500 and settlement.undecided == 0
+  expect settlement.findings[1].status == :met and settlement.rain_evidence() == (500, rain)
+  expect settlement.findings[1].outcome.missing_days == [november(21), november(22)]
+}
+
+test "a run pays across a missing day, and that day's late reading pays the difference" {
+  main = readings("Tacloban Airport", 19, [120])
+  rain = main + readings("Palo", 21, [80])
+  early = rained(21, rain)
+  expect early.payout == 2000 and early.undecided == 5500 and early.findings[1].status == :undecided
+
+  less = main + readings("Palo", 21, [79.99])
+  short = rained(21, less)
+  expect short.payout == 0 and short.undecided == 7500 and short.rain_evidence() == (199.99, less)
+
+  late = rained(21, rain + readings("Tacloban Airport", 20, [100]), [paid("Rains", 19, 21, 2000)])
+  expect late.payout == 2000 and late.undecided == 0 and late.findings[1].status == :met
+}
+
+test "missing days don't bring two readings into one run" {
+  rain = readings("Tacloban Airport", 19, [150, none, none, 150])
+  apart = rained(22, rain)
+  expect apart.payout == 0 and apart.undecided == 7500 and apart.rain_evidence() == (150, [rain[0]])
+
+  unknown = rained(22, [])
+  expect unknown.payout == 0 and unknown.undecided == 7500 and unknown.rain_evidence() is none
+}
+
+test "a member who is covered for a missing day is paid as one who was still waiting is" {
+  cover = Cover { ..member(), starts: november(each(1, 6)) }
+  settlement = settle(leyte, amihan([], [none, 500, 0]), cover)
+  expect settlement.payout == 7500 and settlement.undecided == 0
 }
 
 test "a misspelled main gauge is taken for one that missed its days" {

@@ -74,7 +74,7 @@ type Approach struct {
 	From, To Fix
 }
 
-// A RainTotal is the rain of a run of days, with the reading that was used for each.
+// A RainTotal is the rain that was measured in a run of days. Days leaves out those that are missing.
 type RainTotal struct {
 	Total Rainfall
 	Days  []DailyRain

@@ -76,7 +76,7 @@ pub proof fn storm_evidence_is_real(
   }
 }
 
-// A rain total adds up the caller's own readings, for days in a row that count.
+// A rain total adds up the caller's own readings, from one run of days that count.
 pub proof fn rain_evidence_is_real(
   terms: Terms,
   id: Str,
@@ -103,7 +103,7 @@ pub proof fn rain_evidence_is_real(
       span = covered_days(trigger, terms.season, cover.starts, days)
       prove settlement.findings[at] == decide(trigger, market, event, span)
       if span is some(covered) {
-        total_is_real(seen, market, event, covered, readings)
+        total_is_real(seen, trigger.peril, market, event, covered, readings)
         prove is_run(seen.days, readings, days, terms, trigger, cover)
       }
     }
@@ -112,26 +112,98 @@ pub proof fn rain_evidence_is_real(
 
 proof fn total_is_real(
   seen: Total,
+  peril: Peril,
   market: Market,
   event: Event,
   covered: Days,
   readings: [Reading],
 ) {
-  require Measurement.rain(seen).is_true_for(market, event, covered)
+  require Measurement.rain(seen).is_true_for(peril, market, event, covered)
   require event.records.are_exactly(readings)
 
   claim seen.rain.units == seen.days.sum(daily => daily.reading.rain.units)
-  claim every i, daily in seen.days {
-    day = daily.reading.day.day_number()
-    stands_for(readings, market.gauges, daily)
-      and day == seen.days[0].reading.day.day_number() + i
-      and covered.has(day)
+  claim every daily in seen.days {
+    stands_for(readings, market.gauges, daily) and covered.has(daily.reading.day.day_number())
   }
 
+  claim peril is :rain(length, _) and is_in_a_row(seen.days, readings, market.gauges, length)
+
   records_follow_readings(event.records, readings, market.gauges)
+  if peril is :rain(length, _) {
+    dates = covered.dates()
+    size = min(length, dates.size)
+    prove every start in 0..dates.size - size + 1 {
+      if seen.is_true_for(event.records, market.gauges, dates[start..start + size]) {
+        is_in_a_row(seen.days, readings, market.gauges, length)
+      }
+    } by {
+      total_is_in_a_row(
+        seen,
+        event.records,
+        readings,
+        market.gauges,
+        dates[start..start + size],
+        length,
+      )
+    }
+  }
 }
 
-// Whether these are the right readings for the member's market, for days in a row that all count.
+proof fn total_is_in_a_row(
+  seen: Total,
+  records: Records,
+  readings: [Reading],
+  gauges: Gauges,
+  dates: [Date],
+  length: Int,
+) {
+  require seen.is_true_for(records, gauges, dates), records.are_exactly(readings)
+  require dates.size <= length
+  require every i, date in dates { date.day_number() == dates[0].day_number() + i }
+
+  claim is_in_a_row(seen.days, readings, gauges, length)
+
+  records_follow_readings(records, readings, gauges)
+  measured = dates.filter(day => not records.lack(gauges, day))
+  prove measured.size == seen.days.size
+    and every i, daily in seen.days { daily.reading.day == measured[i] }
+  prove every i, earlier in measured {
+    every j, later in measured {
+      if i < j { earlier.day_number() < later.day_number() }
+    }
+  }
+
+  prove every daily in seen.days {
+    0 <= daily.reading.day.day_number() - dates[0].day_number() < dates.size
+  }
+
+  prove every day: Date {
+    if 0 <= day.day_number() - dates[0].day_number() < dates.size
+        and not records.lack(gauges, day) {
+      seen.days.any(daily => daily.reading.day == day)
+    }
+  } by {
+    prove dates[day.day_number() - dates[0].day_number()] == day
+    prove measured.has(day)
+  }
+}
+
+// Whether these are in order within `length` days in a row, and skip only days that are missing.
+spec fn is_in_a_row(run: [DailyRain], readings: [Reading], gauges: Gauges, length: Int) -> Bool {
+  every i, earlier in run {
+    every j, later in run {
+      first = earlier.reading.day.day_number()
+      last = later.reading.day.day_number()
+      (if i < j { first < last < first + length }) and every day: Date {
+        if first < day.day_number() < last {
+          is_missing(readings, gauges, day) or run.any(daily => daily.reading.day == day)
+        }
+      }
+    }
+  }
+}
+
+// Whether these are the right readings for the member's market, from one run of days that count.
 spec fn is_run(
   run: [DailyRain],
   readings: [Reading],
@@ -140,12 +212,13 @@ spec fn is_run(
   trigger: Trigger,
   cover: Cover,
 ) -> Bool {
-  terms.markets.get(cover.market) is some(market) and every i, daily in run {
-    day = daily.reading.day.day_number()
-    stands_for(readings, market.gauges, daily)
-      and day == run[0].reading.day.day_number() + i
-      and counts(day, days, terms, trigger, cover)
-  }
+  terms.markets.get(cover.market) is some(market)
+    and trigger.peril is :rain(length, _)
+    and is_in_a_row(run, readings, market.gauges, length)
+    and every daily in run {
+      stands_for(readings, market.gauges, daily)
+        and counts(daily.reading.day.day_number(), days, terms, trigger, cover)
+    }
 }
 
 // A day is reported missing exactly when it counts, and the caller gave neither gauge's reading.

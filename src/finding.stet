@@ -84,13 +84,26 @@ pub spec fn Outcome.has_evidence(self, peril: Peril) -> Bool {
 }
 
 // Whether a measurement is what the event's own records give for this market, within these days.
-pub spec fn Measurement.is_true_for(self, market: Market, event: Event, days: Days) -> Bool {
+pub spec fn Measurement.is_true_for(
+  self,
+  peril: Peril,
+  market: Market,
+  event: Event,
+  days: Days,
+) -> Bool {
   match self {
     :storm(seen) => event.track.legs.has(seen.leg)
       and seen.is_true_for(market.place)
       and days.seconds().has(seen.at)
-    :rain(seen) => any start in 0..days.dates().size - seen.days.size + 1 {
-      seen.is_true_for(event.records, market.gauges, days.dates()[start..start + seen.days.size])
+    :rain(seen) => {
+      dates = days.dates()
+      peril is :rain(length, _) and any start in 0..dates.size - min(length, dates.size) + 1 {
+        seen.is_true_for(
+          event.records,
+          market.gauges,
+          dates[start..start + min(length, dates.size)],
+        )
+      }
     }
   }
 }
@@ -110,7 +123,7 @@ pub fn decide(trigger: Trigger, market: Market, event: Event, covered: Days?) ->
   }
 
   claim if result.outcome.measurement is some(measurement) {
-    covered is some(days) and measurement.is_true_for(market, event, days)
+    covered is some(days) and measurement.is_true_for(trigger.peril, market, event, days)
   }
 
   claim (result.status is :undecided)

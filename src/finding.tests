@@ -77,9 +77,11 @@ test "fewer days than the run are totaled by themselves" {
   expect rain([400, 100, 100], first: 2).verdict() == (:met, 20)
 }
 
-test "a missing day leaves the trigger undecided" {
-  finding = rain([each(0, 500), none, 10])
-  expect finding.verdict() == (:undecided, 0)
+test "a run with a missing day earns what its other days reach, and a higher tier stays open" {
+  (first, status, share) =
+    each((0, Status.undecided, 0), (190, Status.undecided, 20), (500, Status.met, 75))
+  finding = rain([Rainfall(first), none, 10])
+  expect finding.verdict() == (status, Share(share))
   expect finding.outcome.missing_days == [november(2)] and finding.outcome.possible_share == 75
 }
 

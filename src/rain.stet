@@ -18,7 +18,7 @@ pub data Gauges { main: Text, backup: Text? }
 // The reading that stands for a market on one day.
 pub data DailyRain { reading: Reading, is_backup: Bool }
 
-// The rain of a run of days, with a reading for each.
+// The rain that was measured in a run of days, with the reading for each day that has one.
 pub data Total { rain: Millimeters, days: List<DailyRain> }
 
 pub type Records { rain: Map<(Text, Date), Rainfall> }
@@ -102,18 +102,18 @@ pub fn Records.missing_days(self, gauges: Gauges, days: [Date]) -> List<Date> {
   days.filter(day => @daily(gauges, day) is none)
 }
 
-// Whether a total has the right reading for each of these days, and adds them up.
+// Whether a total has the right reading for each of these days that isn't missing, and adds them
+// up.
 pub spec fn Total.is_true_for(self, records: Records, gauges: Gauges, days: [Date]) -> Bool {
-  @days.size == days.size
+  not @days.is_empty()
+    and @days.map(daily => daily.reading.day) == days.filter(day => not records.lack(gauges, day))
     and @rain.units == @days.sum(daily => daily.reading.rain.units)
-    and every i, daily in @days {
-      daily.reading.day == days[i] and records.support(gauges, daily)
-    }
+    and every daily in @days { records.support(gauges, daily) }
 }
 
-// The rain of these days in hundredths of a millimeter, unless one of them is missing.
+// The measured rain of these days in hundredths of a millimeter, unless all of them are missing.
 spec fn Records.sum(self, gauges: Gauges, days: [Date]) -> Int? {
-  if days.any(day => @lack(gauges, day)) { return none }
+  if days.all(day => @lack(gauges, day)) { return none }
   days.sum(day => @counted(gauges, day))
 }
 
@@ -126,7 +126,7 @@ spec fn Records.counted(self, gauges: Gauges, day: Date) -> Int {
   }
 }
 
-// Returns none if one of the days is missing.
+// Returns none if all of the days are missing.
 pub fn Records.total(self, gauges: Gauges, days: [Date]) -> Total? {
   require days.size <= max_days
 
@@ -138,15 +138,15 @@ pub fn Records.total(self, gauges: Gauges, days: [Date]) -> Total? {
     // No day has more than 5,000 mm, so the total can't overflow.
     invariant 0 <= total.rain.units <= 500_000 * at
 
-    daily = try @daily(gauges, day)
+    daily = @daily(gauges, day) else continue
     total.rain += daily.reading.rain
     total.days.push(daily)
   }
 
-  total
+  if total.days.is_empty() { none } else { total }
 }
 
-// Whether some run of `length` of these days has none missing, and at least this much rain.
+// Whether some run of `length` of these days has readings that add up to at least this much.
 pub spec fn Records.reach(
   self,
   gauges: Gauges,
@@ -159,7 +159,7 @@ pub spec fn Records.reach(
   }
 }
 
-// Returns the wettest run of `length` of these days that has none missing. The earliest wins a tie.
+// Returns the wettest run of `length` of these days that has a reading. The earliest wins a tie.
 pub fn Records.wettest(self, gauges: Gauges, days: [Date], length: Size) -> Total? {
   require 1 <= length <= days.size <= max_days
 
@@ -173,24 +173,55 @@ pub fn Records.wettest(self, gauges: Gauges, days: [Date], length: Size) -> Tota
     @reach(gauges, days, length, rain) == (result is some(best) and best.rain >= rain)
   }
 
-  var wettest: Total? = none
-  for start in 0..days.size - length + 1 {
+  start = try @wettest_start(gauges, days, length)
+  @total(gauges, days[start..start + length])
+}
+
+// The run slides along the days, so a longer run takes no longer to find.
+fn Records.wettest_start(self, gauges: Gauges, days: [Date], length: Size) -> Size? {
+  require 1 <= length <= days.size <= max_days
+
+  claim if result is some(best) {
+    best + length <= days.size and @sum(gauges, days[best..best + length]) is not none
+  }
+
+  claim every start in 0..days.size - length + 1 {
+    if @sum(gauges, days[start..start + length]) is some(sum) {
+      result is some(best) and @sum(gauges, days[best..best + length]) is some(most) and most >= sum
+    }
+  }
+
+  var wettest: Size? = none, most = -1, sum = 0, last_measured = -1
+  for at, day in days {
+    invariant sum == days[max(at - length + 1, 0)..at].sum(earlier => @counted(gauges, earlier))
+    invariant -1 <= last_measured < at
+    invariant last_measured == -1 or not @lack(gauges, days[last_measured])
+    invariant every later in last_measured + 1..at { @lack(gauges, days[later]) }
     invariant if wettest is some(best) {
-      any earlier in 0..start {
-        run = days[earlier..earlier + length]
-        best.is_true_for(self, gauges, run) and @sum(gauges, run) == best.rain.units
-      }
+      best + length <= at and @sum(gauges, days[best..best + length]) == most
+    } else {
+      most == -1
     }
 
-    invariant every earlier in 0..start {
-      if @sum(gauges, days[earlier..earlier + length]) is some(sum) {
-        wettest is some(best) and best.rain.units >= sum
-      }
+    invariant every earlier in 0..at - length + 1 {
+      if @sum(gauges, days[earlier..earlier + length]) is some(other) { 0 <= other <= most }
     }
 
-    total = @total(gauges, days[start..start + length]) else continue
-    if wettest is some(best) and best.rain >= total.rain { continue }
-    wettest = total
+    if @daily(gauges, day) is some(daily) {
+      sum += daily.reading.rain.units
+      last_measured = at
+    }
+
+    start = at + 1 - length
+    if start < 0 { continue }
+    prove @sum(gauges, days[start..start + length])
+      == if last_measured >= start { some(sum) } else { none }
+    if last_measured >= start and sum > most {
+      wettest = start
+      most = sum
+    }
+
+    if @daily(gauges, days[start]) is some(daily) { sum -= daily.reading.rain.units }
   }
 
   wettest

@@ -29,14 +29,42 @@ test "the backup fills a missing day, but not a dry one" {
 test "a gauge that isn't the named backup fills nothing" {
   records = Records(readings("Airport", 1, [10, none]) + readings("Palo", 1, [20, 20]))
   other = Gauges { main: "Airport", backup: each(none, some("Ormoc")) }
-  expect records.total(other, first_days(2)) is none
+  expect records.total(other, first_days(2))?.rain == 10
   expect records.missing_days(other, first_days(2)) == [november(2)]
 }
 
-test "a run doesn't reach across a missing day" {
+test "a missing day takes up its place in a run, and adds nothing" {
   records = Records(readings("Airport", 1, [300, none, 300, 5]))
   expect records.wettest(gauges, first_days(4), 2)?.rain == 305
-  expect records.wettest(gauges, first_days(4), 3) is none
+  expect records.wettest(gauges, first_days(4), 3)?.rain == 600
+}
+
+test "a run with no reading has no total, and a dry one has" {
+  records = Records(readings("Airport", 1, [none, none, none, 0]))
+  expect records.wettest(gauges, first_days(3), 2) is none
+  expect records.wettest(gauges, first_days(4), 2) is some(total)
+    and total.rain == 0
+    and total.days.map(daily => daily.reading.day) == [november(4)]
+}
+
+type Drizzle = Int where 0 <= it <= 2
+type Length = Int where 1 <= it <= 8
+
+test "the wettest run is the first of the largest, when each is added up by itself" (
+  amounts: [Drizzle?; 8],
+  length: Length,
+) {
+  all = readings("Airport", 1, amounts.map(amount => amount.map(mm => Rainfall(mm))))
+  var expected: Total? = none
+  for first in 1..=9 - length {
+    run = all.filter(reading => first <= reading.day.day < first + length)
+    rain = Millimeters.units(run.sum(reading => reading.rain.units))
+    if not run.is_empty() and rain > (expected?.rain else -1) {
+      expected = Total { rain, days: run.map(reading => DailyRain { reading, is_backup: false }) }
+    }
+  }
+
+  expect Records(all).wettest(gauges, first_days(8), length) == expected
 }
 
 test "a repeated reading counts once, and a conflicting one is refused" {

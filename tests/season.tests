@@ -74,7 +74,7 @@ fn Report.counts(self, index: Int, covered_from: Int) -> Bool {
   max(2, covered_from) <= @first_day() + index <= 14
 }
 
-// Returns the most rain in a complete run of covered days, and whether a covered day is missing.
+// Returns the most rain that was measured in a run of covered days, and whether one is missing.
 fn Report.rain(self, covered_from: Int, length: Int) -> (Int, Bool) {
   var days = List<Int?>()
   for i in 0..5 {
@@ -85,7 +85,7 @@ fn Report.rain(self, covered_from: Int, length: Int) -> (Int, Bool) {
   size = min(length, days.size)
   for end in size..=days.size {
     run = days[end - size..end].filter_map(level => level)
-    if run.size == size { most = max(most, 50 * run.sum()) }
+    most = max(most, 50 * run.sum())
   }
 
   (most, days.has(none))

@@ -25,6 +25,9 @@ Cora, Maasin: pay PHP 0.00 (earned PHP 0.00, cover left PHP 5000.00)
   Typhoon: not met
     160.514 km away with winds of 159.6 km/h, at 2027-11-20 10:37:59
   Three-day rain: undecided
+    97 mm in all
+      2027-11-19: 12 mm at Maasin City
+      2027-11-20: 85 mm at Maasin City
     no reading for 2027-11-21
 Dodong, Tacloban: pay PHP 0.00 (earned PHP 0.00, cover left PHP 10000.00)
   Typhoon: not covered
