@@ -142,7 +142,7 @@ Proved of the Stet code, from the arguments that reach it to the answer that it 
   reach that tier. The run has the trigger's number of days, missing ones included, or all the covered
   days if there are fewer. Each day's reading is the main gauge's, or else the named backup's. The
   evidence is all the readings of one run, and nothing else. A finding's missing days are just the
-  covered days that both gauges lack.
+  covered days that both gauges lack. So rain that was measured earns its tier, whatever is missing.
 - **Status.** A trigger is not covered if none of its days are, and undecided if a day is missing
   and a higher tier is still open. Otherwise it's met if the weather met a tier, or else not met.
 - **Payouts.** An event earns the highest tier that it met, across all triggers, and comes with a

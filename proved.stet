@@ -10,10 +10,10 @@ import ./src/finding { Measurement, awaits, covered_days, decide, earns }
 import ./src/leg { Fix, Leg }
 import ./src/money { Amount, Share }
 import ./src/rain {
-  DailyRain, Gauges, Reading, Records, Total, filling_gaps_keeps_runs, is_missing,
-  records_follow_readings, stands_for,
+  DailyRain, Gauges, Reading, Records, Total, filling_gaps_keeps_runs, fit_in_days, is_missing,
+  readings_reach, records_follow_readings, stands_for,
 }
-import ./src/terms { Market, Peril, StormTier, Terms, Trigger }
+import ./src/terms { Market, Peril, RainTier, StormTier, Terms, Trigger }
 import ./src/track { every_leg_counts, is_leg_of }
 import ./typhoon { may_yet_qualify, owed, qualifies, settle, worth }
 

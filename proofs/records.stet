@@ -76,6 +76,48 @@ pub proof fn storm_evidence_is_real(
   }
 }
 
+// Any readings that fall within one run and reach a tier earn at least that tier, whatever is
+// missing.
+pub proof fn measured_rain_counts(
+  terms: Terms,
+  id: Str,
+  days: Days,
+  fixes: [Fix],
+  readings: [Reading],
+  cover: Cover,
+  trigger: Trigger,
+  tier: RainTier,
+  run: [DailyRain],
+) {
+  require terms.triggers.has(trigger), not run.is_empty()
+  require trigger.peril is :rain(length, tiers) and tiers.has(tier) and fit_in_days(run, length)
+  require terms.markets.get(cover.market) is some(market) and every daily in run {
+    stands_for(readings, market.gauges, daily)
+      and counts(daily.reading.day.day_number(), days, terms, trigger, cover)
+  }
+
+  require run.sum(daily => daily.reading.rain.units) >= tier.total.units
+
+  claim if Event(id, days, fixes, readings) returns event
+      and settle(terms, event, cover) returns settlement {
+    settlement.earned.units >= worth(cover, tier.clause.share)
+  }
+
+  prove covered_days(trigger, terms.season, cover.starts, days) is some(span)
+    and span.has(run[0].reading.day.day_number())
+
+  if Event(id, days, fixes, readings) returns event
+      and terms.markets.get(cover.market) is some(market)
+      and covered_days(trigger, terms.season, cover.starts, days) is some(covered)
+      and trigger.peril is :rain(length, _) {
+    records_follow_readings(event.records, readings, market.gauges)
+    prove every daily in run { covered.has(daily.reading.day.day_number()) }
+    dates = covered.dates()
+    readings_reach(event.records, market.gauges, dates, min(length, dates.size), run, tier.total)
+    prove earns(trigger.peril, market, event, covered, tier.clause.share)
+  }
+}
+
 // A rain total adds up the caller's own readings, from one run of days that count.
 pub proof fn rain_evidence_is_real(
   terms: Terms,
@@ -190,12 +232,10 @@ proof fn total_is_in_a_row(
 
 // Whether these are in order within `length` days in a row, and skip only days that are missing.
 spec fn is_in_a_row(run: [DailyRain], readings: [Reading], gauges: Gauges, length: Int) -> Bool {
-  every i, earlier in run {
-    every j, later in run {
-      first = earlier.reading.day.day_number()
-      last = later.reading.day.day_number()
-      (if i < j { first < last < first + length }) and every day: Date {
-        if first < day.day_number() < last {
+  fit_in_days(run, length) and every earlier in run {
+    every later in run {
+      every day: Date {
+        if earlier.reading.day.day_number() < day.day_number() < later.reading.day.day_number() {
           is_missing(readings, gauges, day) or run.any(daily => daily.reading.day == day)
         }
       }

@@ -268,6 +268,58 @@ pub proof fn records_follow_readings(records: Records, readings: [Reading], gaug
   }
 }
 
+// Whether these are in order, one to a day, and fit in `length` days in a row.
+pub spec fn fit_in_days(run: [DailyRain], length: Int) -> Bool {
+  every i, earlier in run {
+    every j, later in run {
+      if i < j {
+        0 < later.reading.day.day_number() - earlier.reading.day.day_number() < length
+      }
+    }
+  }
+}
+
+// Whether the days are in a row, and each of these is the right reading for one of them.
+spec fn Records.support_all(self, gauges: Gauges, days: [Date], run: [DailyRain]) -> Bool {
+  (every i, day in days { day.day_number() == days[0].day_number() + i }) and every daily in run {
+    @support(gauges, daily)
+      and days.first() is some(first)
+      and 0 <= daily.reading.day.day_number() - first.day_number() < days.size
+  }
+}
+
+pub proof fn readings_reach(
+  records: Records,
+  gauges: Gauges,
+  days: [Date],
+  length: Int,
+  run: [DailyRain],
+  rain: Millimeters,
+) {
+  require 1 <= length <= days.size, records.support_all(gauges, days, run), fit_in_days(run, length)
+  require not run.is_empty(), run.sum(daily => daily.reading.rain.units) >= rain.units
+
+  claim records.reach(gauges, days, length, rain)
+
+  first = run[0].reading.day.day_number() - days[0].day_number()
+  start = min(first, days.size - length)
+  prove days[start..start + length][first - start] == run[0].reading.day
+  readings_add_up(records, gauges, days[start..start + length], run)
+  prove records.sum(gauges, days[start..start + length]) is some(sum) and sum >= rain.units
+}
+
+proof fn readings_add_up(records: Records, gauges: Gauges, days: [Date], run: [DailyRain]) {
+  require records.support_all(gauges, days, run), fit_in_days(run, days.size)
+
+  claim run.sum(daily => daily.reading.rain.units) <= days.sum(day => records.counted(gauges, day))
+
+  if run.last() is some(last) {
+    at = last.reading.day.day_number() - days[0].day_number()
+    prove days[at] == last.reading.day
+    readings_add_up(records, gauges, days[..at], run[..run.size - 1])
+  }
+}
+
 // Whether these give a market the same rain as earlier records did, on each day that wasn't
 // missing.
 pub spec fn Records.only_fill_gaps(self, earlier: Records, gauges: Gauges) -> Bool {
