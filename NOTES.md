@@ -1,7 +1,8 @@
 # Notes
 
 ## Rules that must always hold
-1. A storm that passes close to my market between two recorded positions still counts.
+1. A storm that passes close to my market between two recorded positions still counts, in any track
+   that's accepted.
 2. One event pays me its highest tier and no more, however often it's settled.
 3. My payouts for a season never exceed my cover, to the centavo.
 4. Rain that was measured pays the tier that it reaches, and missing rain is never guessed.

@@ -107,7 +107,9 @@ you like. The service has four duties:
 1. **Declare each event,** with an id and days that take in both its wind and its rain. Weather
    outside those days doesn't count. Never let two events share a day. The library only notices that
    when one of them has paid the member and a payment lists that day, and then it refuses the cover.
-   A track is one storm's. If two can't be told apart by day, settle each in turn under one id.
+   A track is one storm's, and an event is refused if a fix is more than 24 hours before the next.
+   Two storms with a shorter gap can't be told apart, and the line between them can pay. If two
+   storms share a day, settle each in turn under one id.
 2. **Record each payout** in the cover's `Payments`, with that id and those days. Read the payments,
    settle and record in one transaction for each member, since the library only knows what it's told.
 3. **Keep a payment of zero with each event's latest days** among each member's `Payments`. An id
@@ -133,7 +135,8 @@ Proved of the Stet code, from the arguments that reach it to the answer that it 
   exactly the numbers, dates and names that are written there. No line is passed over: terms with
   one that isn't understood are refused.
 - **Events.** An event has exactly the id, days, fixes and readings that it was given. It's refused
-  just when its id is blank, or two fixes or two readings disagree.
+  just when its id is blank, two fixes or two readings disagree, or a fix is more than 24 hours
+  before the next.
 - **Days.** Only days in the event, in the season and after the trigger's wait are covered. Each
   runs from midnight to midnight, eight hours ahead of UTC.
 - **Storms.** A storm tier is met exactly when the storm was near and strong enough at some whole
@@ -172,6 +175,7 @@ Only tested:
   characters that can't be seen are tried on every line.
 - Which tier or run of days is shown when two tie, and that a finding with no tier shows the nearest
   that the weather came.
+- That the gap which a track's refusal gives is the earliest.
 - That whole seasons agree with a plain model, which shares no code with the library.
 - All of the Go code, and the generated C between it and Stet. Its tests pass up to 70,000 payments,
   hundreds of fixes, readings and triggers, long names and the largest amounts. They also compare

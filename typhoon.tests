@@ -1,4 +1,5 @@
 import ./src/cover { Payment }
+import ./src/event { EventError }
 import ./src/leg { Fix }
 import ./src/rain { Millimeters, Rainfall, Reading }
 import ./src/samples { fix_at, leyte_terms, november, november_days, readings }
@@ -194,7 +195,14 @@ test "a misspelled main gauge is taken for one that missed its days" {
   expect settlement.payout == 0 and settlement.undecided == 0
 }
 
-test "two storms in one track are joined, however far apart they are" {
+test "a pass counts between fixes that are exactly 24 hours apart" {
+  track = [fix_at(20, 0, 868, 1274, 150), fix_at(21, 0, 568, 1274, 130)]
+  settlement = settle(leyte, Event("Amihan", november_days(19, 22), track, []), member())
+  expect settlement.payout == 6000
+  expect settlement.findings[0].outcome.measurement is some(:storm(seen)) and seen.distance == 30
+}
+
+test "two storms in one track are refused, rather than joined by a line that pays" {
   track = [fix_at(10, 0, -282, 1244, 200), fix_at(30, 0, 1718, 1244, 200)]
-  expect settle(leyte, amihan(track, []), member()).payout == 10_000
+  expect amihan(track, []) fails EventError { .. }
 }

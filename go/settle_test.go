@@ -166,18 +166,24 @@ func TestTheLimitsAreSettled(t *testing.T) {
 		pay 100% within 1 km at 0 km/h`))
 	first, last := Date{0, time.January, 1}, Date{9999, time.December, 31}
 	const edge = 10_000 * Kilometer
-	track := []Fix{
-		{time.Date(0, time.January, 1, 0, 0, 0, 0, time.UTC), -edge, -edge, 500 * KPH},
-		{time.Date(9999, time.December, 31, 23, 59, 59, 0, time.UTC), -edge, -edge + Meter, 500 * KPH},
+	forever := func(from, to time.Time) (*Event, error) {
+		track := []Fix{{from, -edge, -edge, 500 * KPH}, {to, -edge, -edge + Meter, 500 * KPH}}
+		return NewEvent("Forever", Days{first, last}, track, []Reading{{"Roof", last, 5000 * Millimeter}})
 	}
-	event := must(NewEvent("Forever", Days{first, last}, track, []Reading{{"Roof", last, 5000 * Millimeter}}))
+	earliest := time.Date(0, time.January, 1, 0, 0, 0, 0, time.UTC)
+	latest := time.Date(9999, time.December, 31, 23, 59, 59, 0, time.UTC)
+	_, err := forever(earliest, latest)
+	expectError[*EventError](t, err, "0000-01-01T00:00:00.000Z and 9999-12-31T23:59:59.000Z")
 
-	got := must(terms.Settle(event, Cover{Market: "Corner", Amount: math.MaxInt64, Starts: first}))
-	expectEqual(t, got.Payout, math.MaxInt64*9999/10_000)
-	expectEqual(t, got.Undecided, math.MaxInt64-got.Payout)
-	expectEqual(t, got.Findings[0].Storm.Distance, 28_284_270*Meter)
-	expectEqual(t, len(got.Findings[1].MissingDays), 3_652_425-1)
-	expectEqual(t, got.Findings[2].Status, NotCovered)
+	for _, from := range []time.Time{earliest, latest.Add(-24 * time.Hour)} {
+		event := must(forever(from, from.Add(24*time.Hour)))
+		got := must(terms.Settle(event, Cover{Market: "Corner", Amount: math.MaxInt64, Starts: first}))
+		expectEqual(t, got.Payout, math.MaxInt64*9999/10_000)
+		expectEqual(t, got.Undecided, math.MaxInt64-got.Payout)
+		expectEqual(t, got.Findings[0].Storm.Distance, 28_284_270*Meter)
+		expectEqual(t, len(got.Findings[1].MissingDays), 3_652_425-1)
+		expectEqual(t, got.Findings[2].Status, NotCovered)
+	}
 }
 
 func BenchmarkSettle(b *testing.B) {

@@ -74,7 +74,8 @@ func Compile(text string) (*Terms, error) {
 type Event struct{ handle *C.typhoon_Event }
 
 // NewEvent checks and copies an event's records, which may be in any order. Weather outside days
-// doesn't count. The track is empty if there was no storm.
+// doesn't count. The track is empty if there was no storm. Fixes that follow each other in time may
+// be 24 hours apart at most.
 func NewEvent(id string, days Days, track []Fix, rain []Reading) (*Event, error) {
 	for i, fix := range track {
 		// The library would take Go's zero time for a real one, in the year 1.

@@ -55,6 +55,7 @@ pub proof fn a_pass_between_fixes_counts(
 }
 
 // A storm's evidence is a true measurement between two of the caller's fixes, on a day that counts.
+// Those fixes are at most 24 hours apart.
 pub proof fn storm_evidence_is_real(
   terms: Terms,
   id: Str,
@@ -68,6 +69,7 @@ pub proof fn storm_evidence_is_real(
     every i, finding in settlement.findings {
       if finding.outcome.measurement is some(:storm(seen)) {
         is_leg_of(fixes, seen.leg)
+          and seen.leg.to.at - seen.leg.from.at <= 24 * 60 * 60
           and counts(local_day(seen.at), days, terms, terms.triggers[i], cover)
           and terms.markets.get(cover.market) is some(market)
           and seen.is_true_for(market.place)

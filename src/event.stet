@@ -3,7 +3,7 @@
 import ./calendar { Days }
 import ./leg { Fix }
 import ./rain { Reading, Records, readings_conflict }
-import ./track { Track, fixes_conflict }
+import ./track { Track, fixes_conflict, has_long_gap }
 
 // Weather outside `days` doesn't count, so the track and the records may run past them.
 pub type Event {
@@ -16,7 +16,8 @@ pub type Event {
 pub data EventError { message: Text }
 
 export fn Event.new(id: Str, days: Days, track: [Fix], rain: [Reading]) -> Event fails EventError {
-  claim fails == (id.is_blank() or fixes_conflict(track) or readings_conflict(rain))
+  claim fails
+    == (id.is_blank() or fixes_conflict(track) or has_long_gap(track) or readings_conflict(rain))
 
   // The event is what the caller gave, with nothing lost and nothing made up.
   claim if succeeds { result.id == id and result.days == days }

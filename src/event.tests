@@ -12,3 +12,11 @@ test "an event says what is wrong with its records" {
   expect problem("Amihan", [], readings("Palo", 8, [1]) + readings("Palo", 8, [2]))
     == "gauge Palo has two different readings for 2027-11-08"
 }
+
+test "a gap of a second over 24 hours refuses the event, even outside its days" {
+  next_day = fix_at(21, 0, 568, 1274, 130)
+  track = [fix_at(20, 0, 868, 1274, 150), Fix { ..next_day, at: next_day.at + 1 }]
+  times = "2027-11-19T16:00:00.000Z and 2027-11-20T16:00:01.000Z"
+  expect problem("Amihan", if each(false, true) { track.reversed() } else { track }, [])
+    == "the track has more than 24 hours between its fixes at {times}"
+}

@@ -13,9 +13,21 @@ pub ConflictingFixes is Shown {
   }
 }
 
+// Fixes that are farther apart may be of two storms, and the line between them is no storm at all.
+const max_gap_hours = 24
+
+pub data LongGap { from: UnixTime, to: UnixTime }
+
+pub LongGap is Shown {
+  fn text(self) -> Text {
+    times = "{Moment.from_seconds(@from)} and {Moment.from_seconds(@to)}"
+    "the track has more than {max_gap_hours} hours between its fixes at {times}"
+  }
+}
+
 // Joins each fix to the next one in time. They may come in any order, and may be repeated.
-pub fn Track.new(fixes: [Fix]) -> Track fails ConflictingFixes {
-  claim fails == fixes_conflict(fixes)
+pub fn Track.new(fixes: [Fix]) -> Track fails ConflictingFixes | LongGap {
+  claim fails == (fixes_conflict(fixes) or has_long_gap(fixes))
   claim if succeeds { result.joins(fixes) }
   claim if succeeds {
     every a in fixes {
@@ -49,6 +61,11 @@ pub fn Track.new(fixes: [Fix]) -> Track fails ConflictingFixes {
     from = in_order[i - 1]
     to = in_order[i]
     if from.at == to.at and from != to { fail ConflictingFixes { at: from.at } }
+    if to.at - from.at > max_gap_hours * 3600 {
+      prove is_leg_of(fixes, Leg { from, to })
+      fail LongGap { from: from.at, to: to.at }
+    }
+
     legs.push(Leg { from, to })
   }
 
@@ -62,6 +79,13 @@ spec fn spans(legs: [Leg], at: Int) -> Bool {
 pub spec fn fixes_conflict(fixes: [Fix]) -> Bool {
   any a in fixes {
     any b in fixes { a.at == b.at and a != b }
+  }
+}
+
+// Whether two fixes are more than 24 hours apart, with no other between them in time.
+pub spec fn has_long_gap(fixes: [Fix]) -> Bool {
+  any leg: Leg {
+    is_leg_of(fixes, leg) and leg.to.at - leg.from.at > 24 * 60 * 60
   }
 }
 

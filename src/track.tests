@@ -36,3 +36,21 @@ test "a storm can't be in two places at once" {
   fixes = [fix_at(8, 0, 30, 40, 120), fix_at(9, 0, 0, 0, 120), fix_at(8, 0, 31, 40, 120)]
   expect Track(fixes) fails ConflictingFixes { .. }
 }
+
+type Step = Int where 0 <= it <= 7
+
+// The fixes are on a grid of 12 hours or a second after it, so gaps fall on both sides of the
+// limit.
+test "a track is refused at its earliest gap of over 24 hours" (steps: List<(Step, Bool)>) {
+  start = fix_at(8, 0, 0, 0, 120)
+  times = steps.map(((step, is_late)) => start.at + step * 43_200 + if is_late { 1 } else { 0 })
+  fixes = times.map(at => Fix { ..start, at })
+  for from in times.sorted() {
+    if times.filter(at => at > from).min() is some(to) and to - from > 86_400 {
+      expect Track(fixes) fails LongGap(gap) and gap == LongGap { from, to }
+      return
+    }
+  }
+
+  _ = Track(fixes)
+}
