@@ -228,7 +228,6 @@ proof fn total_is_in_a_row(
     }
   } by {
     prove dates[day.day_number() - dates[0].day_number()] == day
-    prove measured.has(day)
   }
 }
 

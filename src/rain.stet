@@ -305,7 +305,6 @@ pub proof fn readings_reach(
   start = min(first, days.size - length)
   prove days[start..start + length][first - start] == run[0].reading.day
   readings_add_up(records, gauges, days[start..start + length], run)
-  prove records.sum(gauges, days[start..start + length]) is some(sum) and sum >= rain.units
 }
 
 proof fn readings_add_up(records: Records, gauges: Gauges, days: [Date], run: [DailyRain]) {
@@ -315,7 +314,6 @@ proof fn readings_add_up(records: Records, gauges: Gauges, days: [Date], run: [D
 
   if run.last() is some(last) {
     at = last.reading.day.day_number() - days[0].day_number()
-    prove days[at] == last.reading.day
     readings_add_up(records, gauges, days[..at], run[..run.size - 1])
   }
 }
