@@ -5,7 +5,8 @@
    that's accepted.
 2. One event pays me its highest tier and no more, however often it's settled.
 3. My payouts for a season never exceed my cover, to the centavo.
-4. Rain that was measured pays the tier that it reaches, and missing rain is never guessed.
+4. Rain that was measured pays the tier that it reaches, and missing rain is never guessed. It comes
+   from the named backup gauge, or the higher tiers are left undecided.
 5. Weather in my waiting period, or outside the season, earns nothing.
 6. Every payout comes with a measurement that meets the tier that was paid.
 7. My terms mean what they say, and a valid cover is always settled.

@@ -106,7 +106,7 @@ you like. The service has four duties:
 
 1. **Declare each event,** with an id and days that take in both its wind and its rain. Weather
    outside those days doesn't count. Never let two events share a day. The library only notices that
-   when one of them has paid the member and a payment lists that day, and then it refuses the cover.
+   when the day is listed under one that has paid the member, and then it refuses the other.
    A track is one storm's, and an event is refused if a fix is more than 24 hours before the next.
    Two storms with a shorter gap can't be told apart, and the line between them can pay. If two
    storms share a day, settle each in turn under one id.
