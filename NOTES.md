@@ -1,5 +1,10 @@
 # Notes
 
+## Open questions
+- Should a payment list its event's storms? It has only an id and days. So if a storm that spans two
+  events is moved from one that has paid to the other, a later statement pays for it again. For now,
+  README.md makes it the service's duty never to move one.
+
 ## Rules that must always hold
 1. A storm that passes close to my market between two recorded positions still counts, in any track
    that's accepted.
@@ -12,6 +17,11 @@
 7. My terms mean what they say, and a valid cover is always settled.
 8. No event pays me while it shares a day with one that has paid me, as my payments list them.
 9. A reading that fills a missing day never lowers my payout, or adds more than was undecided.
+10. A statement never takes me past my cover, and once its payments are recorded, the same season pays
+    me nothing more.
+11. In a statement, one storm's wind or one day's rain earns for one event at most.
+12. If my covered weather meets a tier, my statement shows at least that share, in an event or as
+    overlooked.
 
 ## Other rules
 - The association declares the events. It gives each an id and a run of days, and the wind and the
@@ -43,3 +53,19 @@
 - Spaces and tabs between the words of a name in the terms count as one space.
 - A number with too many decimal places is refused, in the terms and in JSON, and never rounded.
   Pesos, percentages and millimeters have two, kilometers three, and km/h one.
+
+## Other rules for a season
+- A season is refused for its first fault: a record that an event would be refused for, even in a storm
+  that no event names; a blank or repeated id or storm's name; two events that share a day; or a storm
+  that's unknown or named twice, even by one event.
+- A storm counts only for the event that names it, on that event's covered days. Tracks are never joined.
+- A storm trigger shows the storm with the largest share, then the nearest measurement, then the first
+  that the event names. It names no storm if none was measured on a covered day.
+- A statement settles its events in date order, each against the payments as given. Its own earlier
+  payouts come off the cover, but hold no days until they're recorded.
+- An unknown market, or payments that exceed the cover or are outside the season, refuse the whole
+  statement. An event that the payments only disagree with shows its refusal, and meets no tier.
+- A statement's undecided amount is the sum over its events, but no more than the cover that's left.
+- Overlooked weather is judged by the share that an event met, and not by what it was paid.
+- An overlooked run's first and last days may be dry or missing. A run that isn't overlooked doesn't
+  join two that are.
