@@ -36,7 +36,7 @@ pub proof fn late_readings_add_at_most_undecided(
 spec fn completes(late: Event, early: Event, market: Market) -> Bool {
   late.id == early.id
     and late.days == early.days
-    and late.track == early.track
+    and late.storms == early.storms
     and late.records.only_fill_gaps(early.records, market.gauges)
 }
 

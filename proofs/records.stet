@@ -42,7 +42,7 @@ pub proof fn a_pass_between_fixes_counts(
       and terms.markets.get(cover.market) is some(market)
       and covered_days(trigger, terms.season, cover.starts, days) is some(covered) {
     every_leg_counts(
-      event.track,
+      event.storms[0].track,
       fixes,
       leg,
       market.place,

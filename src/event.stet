@@ -5,12 +5,15 @@ import ./leg { Fix }
 import ./rain { Reading, Records, readings_conflict }
 import ./track { Track, fixes_conflict, has_long_gap }
 
-// Weather outside `days` doesn't count, so the track and the records may run past them.
+// The storm of an event that's settled alone has no name.
+pub data Storm { name: Text?, track: Track }
+
+// Weather outside `days` doesn't count, so the tracks and the records may run past them.
 pub type Event {
   pub readonly id: Text,
   pub readonly days: Days,
-  pub readonly track: Track,
-  pub readonly records: Records,
+  pub readonly storms: List<Storm>,
+  pub readonly records: Frozen<Records>,  // The events of a season all share these.
 }
 
 pub data EventError { message: Text }
@@ -22,11 +25,22 @@ export fn Event.new(id: Str, days: Days, track: [Fix], rain: [Reading]) -> Event
   // The event is what the caller gave, with nothing lost and nothing made up.
   claim if succeeds { result.id == id and result.days == days }
   claim if succeeds {
-    result.track.joins(track) and result.records.are_exactly(rain)
+    result.storms is [only] and only.track.joins(track) and result.records.are_exactly(rain)
   }
 
   if id.is_blank() { fail EventError { message: "an event needs an id" } }
-  (Event { id, days, track: Track(track), records: Records(rain) }) catch conflict {
+  (joined, records) = (Track(track), Records(rain)) catch conflict {
     fail EventError { message: "{conflict}" }
   }
+
+  Event.of(id, days, [Storm { name: none, track: joined }], Frozen.of(records))
+}
+
+pub fn Event.of(
+  id: Str,
+  days: Days,
+  take storms: List<Storm>,
+  take records: Frozen<Records>,
+) -> Event {
+  Event { id, days, storms, records }
 }

@@ -2,7 +2,7 @@
 
 import time { Date }
 import ./calendar { Days }
-import ./event { Event }
+import ./event { Event, Storm }
 import ./leg { Approach }
 import ./money { Share }
 import ./rain { Total }
@@ -24,6 +24,7 @@ pub data Finding {
 pub data Outcome {
   tier: Clause? = none,              // The highest tier that was met.
   measurement: Measurement? = none,  // What met it, or else the nearest that the weather came.
+  storm: Text? = none,               // The name of the storm that was measured.
   missing_days: List<Date> = [],
   possible_share: Share = 0,  // The most that it could pay once the missing days are known.
 }
@@ -52,15 +53,25 @@ pub fn covered_days(trigger: Trigger, season: Days, cover_starts: Date, event: D
 // Whether the weather of these days met a tier that pays this share.
 pub spec fn earns(peril: Peril, market: Market, event: Event, days: Days, share: Share) -> Bool {
   match peril {
-    :storm(tiers) => any tier in tiers {
-      tier.clause.share == share
-        and event.track.strikes(market.place, tier.distance.units, tier.wind, days.seconds())
-    }
+    :storm(tiers) => any storm in event.storms { storm_earns(tiers, market, storm, days, share) }
     :rain(length, tiers) => any tier in tiers {
       dates = days.dates()
       tier.clause.share == share
         and event.records.reach(market.gauges, dates, min(length, dates.size), tier.total)
     }
+  }
+}
+
+pub spec fn storm_earns(
+  tiers: [StormTier],
+  market: Market,
+  storm: Storm,
+  days: Days,
+  share: Share,
+) -> Bool {
+  any tier in tiers {
+    tier.clause.share == share
+      and storm.track.strikes(market.place, tier.distance.units, tier.wind, days.seconds())
   }
 }
 
@@ -92,7 +103,7 @@ pub spec fn Measurement.is_true_for(
   days: Days,
 ) -> Bool {
   match self {
-    :storm(seen) => event.track.legs.has(seen.leg)
+    :storm(seen) => event.storms.any(storm => storm.track.legs.has(seen.leg))
       and seen.is_true_for(market.place)
       and days.seconds().has(seen.at)
     :rain(seen) => {
@@ -124,6 +135,15 @@ pub fn decide(trigger: Trigger, market: Market, event: Event, covered: Days?) ->
 
   claim if result.outcome.measurement is some(measurement) {
     covered is some(days) and measurement.is_true_for(trigger.peril, market, event, days)
+  }
+
+  // The storm that's named is the one that was measured.
+  claim if result.outcome.measurement is some(:storm(seen)) {
+    any storm in event.storms {
+      storm.name == result.outcome.storm and storm.track.legs.has(seen.leg)
+    }
+  } else {
+    result.outcome.storm is none
   }
 
   claim (result.status is :undecided)
@@ -169,7 +189,7 @@ pub fn decide(trigger: Trigger, market: Market, event: Event, covered: Days?) ->
   }
 
   outcome = match trigger.peril {
-    :storm(tiers) => storm_outcome(tiers, market, event, days)
+    :storm(tiers) => worst_storm_outcome(tiers, market, event.storms, days)
     :rain(length, tiers) => rain_outcome(tiers, length, market, event, days)
   }
 
@@ -181,17 +201,36 @@ fn Outcome.status(self) -> Status {
   if @tier is none { :not_met } else { :met }
 }
 
-fn storm_outcome(tiers: [StormTier], market: Market, event: Event, days: Days) -> Outcome {
+// Each storm is measured by itself. The highest tier wins, then the nearest, and then the first.
+fn worst_storm_outcome(tiers: [StormTier], market: Market, storms: [Storm], days: Days) -> Outcome {
+  var worst = Outcome {}
+  for storm in storms {
+    outcome = storm_outcome(tiers, market, storm, days)
+    if outcome.outranks(worst) { worst = outcome }
+  }
+
+  worst
+}
+
+fn Outcome.outranks(self, other: Outcome) -> Bool {
+  some(:storm(own)) = @measurement else return false
+  some(:storm(rival)) = other.measurement else return true
+  @share() > other.share() or (@share() == other.share() and own.distance < rival.distance)
+}
+
+pub fn storm_outcome(tiers: [StormTier], market: Market, storm: Storm, days: Days) -> Outcome {
   met = tiers.filter(tier => {
-    event.track.closest(market.place, tier.wind, days.seconds()) is some(seen)
+    storm.track.closest(market.place, tier.wind, days.seconds()) is some(seen)
       and seen.distance <= tier.distance
   })
 
   highest = met.max_by(tier => tier.clause.share)
-  closest = event.track.closest(market.place, highest?.wind else 0, days.seconds())
+  closest = storm.track.closest(market.place, highest?.wind else 0, days.seconds())
+    else return Outcome {}
   Outcome {
     tier: highest?.clause,
-    measurement: closest.map(seen => Measurement.storm(seen)),
+    measurement: Measurement.storm(closest),
+    storm: storm.name,
     possible_share: highest?.clause.share else 0,
   }
 }

@@ -1,7 +1,8 @@
 import ./leg { Coordinate, Fix, Wind }
-import ./rain { Rainfall }
+import ./rain { Rainfall, Records }
 import ./samples { fix_at, leyte_terms, november, november_days, readings }
 import ./terms { Terms }
+import ./track { Track }
 
 fn at_tacloban(trigger: Size, event: Event, days: Days?) -> Finding {
   terms = Terms.compile(leyte_terms)
@@ -64,6 +65,35 @@ test "a storm counts from the first second of the covered days to the last" {
   expect storm([midnight], november_days(7, 8)).verdict() == (:not_met, 0)
   expect storm([just_before], november_days(7, 8)).verdict() == (:met, 100)
   expect storm([midnight], none).verdict() == (:not_covered, 0)
+}
+
+// Returns the share that two storms earn together, and the name of the one that's shown.
+fn worse(first: [Fix], second: [Fix]) -> (Share, Text?) {
+  storms: List<Storm> = [
+    Storm { name: "First", track: Track(first) },
+    Storm { name: "Second", track: Track(second) },
+  ]
+  event = Event.of("Both", november_days(7, 10), storms, Frozen.of(Records([])))
+  outcome = at_tacloban(0, event, event.days).outcome
+  (outcome.share(), outcome.storm)
+}
+
+test "the storm that's shown has the highest tier, then the nearest pass, and then comes first" {
+  expect worse(passing(1244, 100), passing(1290, 120)) == (60, "Second")
+  expect worse(passing(1290, 120), passing(1244, 100)) == (60, "First")
+  expect worse(passing(1290, 180), passing(1289.999, 120)) == (60, "Second")
+  expect worse(passing(1290, 120), passing(1198, 180)) == (60, "First")
+  expect worse(passing(1500, 200), passing(1400, 50)) == (0, "Second")
+}
+
+test "a storm with no measurement on a covered day isn't named" {
+  later = [fix_at(11, 0, 718, 1244, 200)]
+  expect worse(later, passing(9000, 0)) == (0, "Second")
+  expect worse(later, []) == (0, none)
+}
+
+test "the storm of an event that's settled alone has no name" {
+  expect storm(passing(1244, 200)).outcome.storm is none
 }
 
 test "a rain tier is met at exactly its total" {
