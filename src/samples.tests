@@ -4,6 +4,7 @@ import time { Date }
 import ./calendar { Days }
 import ./leg { Coordinate, Fix, Point, Wind }
 import ./rain { Rainfall, Reading }
+import ./season { DeclaredEvent, NamedTrack }
 
 pub fn november(day: Int) -> Date { Date.of(2027, 11, day) else panic("November has 30 days") }
 
@@ -28,3 +29,12 @@ pub fn readings(gauge: Str, first: Int, amounts: [Rainfall?]) -> List<Reading> {
 }
 
 pub const leyte_terms: Str = embed "../examples/leyte.terms"
+
+// A storm that passes 30 km north of Tacloban at noon, which meets the 60% tier there.
+pub fn passes(name: Str, day: Int) -> NamedTrack {
+  NamedTrack { name, fixes: [fix_at(day, 6, 868, 1274, 150), fix_at(day, 18, 568, 1274, 130)] }
+}
+
+pub fn declared(id: Str, first: Int, last: Int, storms: [Text] = []) -> DeclaredEvent {
+  DeclaredEvent { id, days: november_days(first, last), storms }
+}
