@@ -1,6 +1,9 @@
-// Compiles weather-based insurance terms, and works out what an event pays a member.
+// Compiles weather-based insurance terms, and works out what an event or a season pays a member.
 //
-// The exports are `Terms.compile`, `Event.new` and `settle`. go/ wraps them for the service.
+// The exports are `Terms.compile`, `Event.new`, `settle`, `Season.new` and `Statement.new`. go/
+// wraps them for the service.
+
+part src/statement
 
 // A call with valid arguments always ends in an answer or a refusal, unless memory runs out.
 must not panic
@@ -11,7 +14,7 @@ import ./src/cover { Cover, CoverError }
 import ./src/event { Event }
 import ./src/finding { Finding, awaits, covered_days, decide, earns }
 import ./src/money { Amount, Share }
-import ./src/terms { Terms }
+import ./src/terms { Market, Terms }
 
 pub data Settlement {
   payout: Amount,  // What to send now.
@@ -127,8 +130,7 @@ export fn settle(terms: Terms, event: Event, cover: Cover) -> Settlement fails C
       }
   }
 
-  market = terms.markets.get(cover.market)
-    else fail CoverError { message: "the terms have no market called {cover.market}" }
+  market = market_of(terms, cover)
   account = cover.account(terms.season, event)
   findings = terms.triggers.map(trigger => {
     decide(trigger, market, event, covered_days(trigger, terms.season, cover.starts, event.days))
@@ -159,6 +161,11 @@ export fn settle(terms: Terms, event: Event, cover: Cover) -> Settlement fails C
     deciding: findings.find_where(found => found.outcome.tier?.share == share),
     findings,
   }
+}
+
+fn market_of(terms: Terms, cover: Cover) -> read Market fails CoverError {
+  terms.markets.get(cover.market)
+    else fail CoverError { message: "the terms have no market called {cover.market}" }
 }
 
 proof fn worth_grows(cover: Cover, lower: Share, higher: Share) {

@@ -39,6 +39,34 @@ pub spec fn Cover.is_consistent(self, season: Days, event: Event) -> Bool {
   }
 }
 
+// Whether the payments are within the cover and the season, whatever the events are.
+pub spec fn Cover.fits(self, season: Days) -> Bool {
+  @paid() <= @amount.units
+    and every payment in @payments { payment.amount == 0 or payment.days.overlaps(season) }
+}
+
+// Returns what the payments leave of the cover.
+pub fn Cover.unpaid(self, season: Days) -> Amount fails CoverError {
+  claim succeeds == @fits(season)
+  claim if succeeds { result.units == @amount.units - @paid() }
+
+  var left = @amount
+  for payment in @payments {
+    if payment.amount > 0 and not payment.days.overlaps(season) {
+      fail CoverError { message: payment.other_season_message() }
+    }
+
+    if payment.amount > left { fail @overpaid() }
+    left -= payment.amount
+  }
+
+  left
+}
+
+fn Cover.overpaid(self) -> CoverError {
+  CoverError { message: "the payments add up to more than the cover of {@amount}" }
+}
+
 pub fn Cover.account(self, season: Days, event: Event) -> Account fails CoverError {
   claim succeeds == @is_consistent(season, event)
   claim if succeeds {
@@ -55,10 +83,7 @@ pub fn Cover.account(self, season: Days, event: Event) -> Account fails CoverErr
       fail CoverError { message }
     }
 
-    if payment.amount > @amount - in_season {
-      fail CoverError { message: "the payments add up to more than the cover of {@amount}" }
-    }
-
+    if payment.amount > @amount - in_season { fail @overpaid() }
     in_season += payment.amount
     if payment.event == event.id { for_event += payment.amount }
   }
@@ -85,15 +110,17 @@ fn Cover.holder(self, event: Event) -> Payment? {
 
 // Carrying on after one of these would pay for the same weather twice, or hold back what is due.
 fn Payment.conflict(self, season: Days, event: Event) -> Text? {
-  if not @days.overlaps(season) {
-    return "the payment for {@event} ({@days}) is from another season"
-  }
+  if not @days.overlaps(season) { return @other_season_message() }
 
   match (@event == event.id, @days.overlaps(event.days)) {
     (true, false) => "{@event} was paid for other days ({@days}), so this event needs its own id"
     (false, true) => @shared_day_message(event)
     (true, true) | (false, false) => none
   }
+}
+
+fn Payment.other_season_message(self) -> Text {
+  "the payment for {@event} ({@days}) is from another season"
 }
 
 fn Payment.shared_day_message(self, event: Event) -> Text {
