@@ -173,38 +173,28 @@ pub fn Records.wettest(self, gauges: Gauges, days: [Date], length: Size) -> Tota
     @reach(gauges, days, length, rain) == (result is some(best) and best.rain >= rain)
   }
 
-  start = try @wettest_start(gauges, days, length)
+  totals = @run_totals(gauges, days, length)
+  start = try totals.find_max_by(total => total else -1)
   @total(gauges, days[start..start + length])
 }
 
-// The run slides along the days, so a longer run takes no longer to find.
-fn Records.wettest_start(self, gauges: Gauges, days: [Date], length: Size) -> Size? {
+// Returns the measured rain of the run that starts on each day, or none for a run with no reading.
+// The run slides along the days, so a longer run takes no longer to total.
+pub fn Records.run_totals(self, gauges: Gauges, days: [Date], length: Size) -> List<Millimeters?> {
   require 1 <= length <= days.size <= max_days
 
-  claim if result is some(best) {
-    best + length <= days.size and @sum(gauges, days[best..best + length]) is not none
-  }
+  claim result.size == days.size - length + 1
+  claim every start, total in result { total?.units == @sum(gauges, days[start..start + length]) }
 
-  claim every start in 0..days.size - length + 1 {
-    if @sum(gauges, days[start..start + length]) is some(sum) {
-      result is some(best) and @sum(gauges, days[best..best + length]) is some(most) and most >= sum
-    }
-  }
-
-  var wettest: Size? = none, most = -1, sum = 0, last_measured = -1
+  var totals = List<Millimeters?>(), sum = 0, last_measured = -1
   for at, day in days {
     invariant sum == days[max(at - length + 1, 0)..at].sum(earlier => @counted(gauges, earlier))
     invariant -1 <= last_measured < at
     invariant last_measured == -1 or not @lack(gauges, days[last_measured])
     invariant every later in last_measured + 1..at { @lack(gauges, days[later]) }
-    invariant if wettest is some(best) {
-      best + length <= at and @sum(gauges, days[best..best + length]) == most
-    } else {
-      most == -1
-    }
-
-    invariant every earlier in 0..at - length + 1 {
-      if @sum(gauges, days[earlier..earlier + length]) is some(other) { 0 <= other <= most }
+    invariant totals.size == max(at - length + 1, 0)
+    invariant every earlier, total in totals {
+      total?.units == @sum(gauges, days[earlier..earlier + length])
     }
 
     if @daily(gauges, day) is some(daily) {
@@ -216,15 +206,11 @@ fn Records.wettest_start(self, gauges: Gauges, days: [Date], length: Size) -> Si
     if start < 0 { continue }
     prove @sum(gauges, days[start..start + length])
       == if last_measured >= start { some(sum) } else { none }
-    if last_measured >= start and sum > most {
-      wettest = start
-      most = sum
-    }
-
+    totals.push(if last_measured >= start { Millimeters.units(sum) } else { none })
     if @daily(gauges, days[start]) is some(daily) { sum -= daily.reading.rain.units }
   }
 
-  wettest
+  totals
 }
 
 // Whether this is one of the readings, from the main gauge, or from the backup if that has none.
