@@ -136,7 +136,7 @@ export fn settle(terms: Terms, event: Event, cover: Cover) -> Settlement fails C
     decide(trigger, market, event, covered_days(trigger, terms.season, cover.starts, event.days))
   })
 
-  share = findings.map(found => found.outcome.share()).max() else 0
+  share = highest_share(findings)
   possible_share = findings.map(found => found.outcome.possible_share).max() else 0
   payout = account.due(share)
   prove share <= possible_share
@@ -161,6 +161,10 @@ export fn settle(terms: Terms, event: Event, cover: Cover) -> Settlement fails C
     deciding: findings.find_where(found => found.outcome.tier?.share == share),
     findings,
   }
+}
+
+fn highest_share(findings: [Finding]) -> Share {
+  findings.map(found => found.outcome.share()).max() else 0
 }
 
 fn market_of(terms: Terms, cover: Cover) -> read Market fails CoverError {

@@ -5,7 +5,7 @@ import ./calendar { Days }
 import ./event { Event, Storm }
 import ./leg { Approach }
 import ./money { Share }
-import ./rain { Total }
+import ./rain { Millimeters, Total }
 import ./terms { Clause, Market, Peril, RainTier, RunLength, StormTier, Trigger }
 
 // `not_covered` means that the whole event was outside the season, or before the wait had ended.
@@ -245,15 +245,24 @@ fn rain_outcome(
   // Rain that meets a tier in fewer days than the terms allow still meets it.
   dates = days.dates()
   wettest = event.records.wettest(market.gauges, dates, min(length, dates.size))
-  met = tiers.filter(tier => wettest is some(seen) and seen.rain >= tier.total)
-  highest = met.max_by(tier => tier.clause.share)
+  highest = if wettest is some(seen) { highest_rain_tier(tiers, seen.rain) } else { none }
 
   missing_days = event.records.missing_days(market.gauges, dates)
-  possible = if missing_days.is_empty() { highest } else { tiers.max_by(tier => tier.clause.share) }
+  possible = if missing_days.is_empty() {
+    highest
+  } else {
+    tiers.max_by(tier => tier.clause.share)?.clause
+  }
+
   Outcome {
-    tier: highest?.clause,
+    tier: highest,
     measurement: wettest.map(seen => Measurement.rain(seen)),
     missing_days,
-    possible_share: possible?.clause.share else 0,
+    possible_share: possible?.share else 0,
   }
+}
+
+pub fn highest_rain_tier(tiers: [RainTier], rain: Millimeters) -> Clause? {
+  met = tiers.filter(tier => rain >= tier.total)
+  met.max_by(tier => tier.clause.share)?.clause
 }

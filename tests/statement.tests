@@ -36,6 +36,17 @@ fn dry() -> List<Reading> { wet_from(1, []) }
 
 fn Statement.payouts(self) -> List<Amount> { @entries.map(entry => entry.payout()) }
 
+fn Statement.is_final(self) -> Bool { @undecided == 0 and @overlooked.is_empty() }
+
+fn Statement.overlooked_lines(self) -> List<Text> {
+  @overlooked.map(item => match (item.measurement, item.storm, item.days) {
+    (:storm(seen), some(name), none) => "{name}, {seen.distance} km, {item.tier.share}%"
+    (:rain(seen), none, some(days)) =>
+      "{days.first.day} to {days.last.day}, {seen.rain} mm, {item.tier.share}%"
+    else => panic("a storm has a name, and a run has days")
+  })
+}
+
 fn Statement.settlement(self, at: Size) -> Settlement {
   :settled(settlement) = @entries[at].verdict else panic("the event was refused")
   settlement
@@ -66,8 +77,6 @@ test "events are paid in date order until the cover runs out, and only once" {
   expect after_c.payouts() == [2000, 2000, 0]
   expect [first, again, after_c].all(statement => statement.is_final())
 }
-
-fn Statement.is_final(self) -> Bool { @undecided == 0 }
 
 fn together(amihan: NamedTrack, bagwis: NamedTrack) -> Statement {
   event = declared("A", 19, 22, ["Amihan", "Bagwis"])
@@ -121,7 +130,7 @@ test "an event that the payments disagree with is refused, and the others are se
     and refusal.message
       == "A shares a day with Old (2027-11-19 to 2027-11-20), which was already paid"
   expect statement.payouts() == [0, 2000] and statement.cover_left == 2000
-  expect statement.undecided == 0
+  expect statement.undecided == 0 and statement.overlooked_lines() == ["Amihan, 30.000 km, 60.00%"]
 }
 
 test "a bad cover refuses the whole statement, even with no events" {
@@ -152,4 +161,60 @@ test "a statement's own payouts hold no days until they're recorded" {
 
   again = Statement(leyte, wind_then_rain(), member(zero + first.payments))
   expect again.total == 0 and again.entries[1].verdict is :refused(_)
+}
+
+test "a storm that no event names is overlooked" {
+  statement = at_midnight([])
+  expect statement.total == 0 and statement.undecided == 0
+  expect statement.overlooked_lines() == ["Amihan, 30.000 km, 60.00%"]
+  expect statement.overlooked[0].trigger == "Typhoon"
+  expect statement.overlooked[0].measurement is :storm(seen)
+    and seen.at == fix_at(21, 0, 0, 0, 0).at
+}
+
+test "a storm outside its event's days is overlooked, unless that event's rain met as much" {
+  event = declared("A", 5, 7, ["Amihan"])
+  less = Statement(leyte, Season([passes("Amihan", 20)], wet_from(6, [300]), [event]), member())
+  expect less.total == 4000 and less.overlooked_lines() == ["Amihan, 30.000 km, 60.00%"]
+
+  more = Statement(leyte, Season([passes("Amihan", 20)], wet_from(6, [450]), [event]), member())
+  expect more.total == 7500 and more.is_final()
+}
+
+test "rain that's split between two events is overlooked until they're redrawn" {
+  rain = wet_from(19, [190, 130, 130])
+  split =
+    Statement(leyte, Season([], rain, [declared("A", 17, 19), declared("B", 20, 22)]), member())
+  expect split.payouts() == [0, 2000] and split.undecided == 0
+  expect split.overlooked_lines() == ["19 to 21, 450.00 mm, 75.00%"]
+
+  redrawn = Statement(leyte, Season([], rain, [declared("B", 17, 22)]), member(split.payments))
+  expect redrawn.payouts() == [5500] and redrawn.is_final()
+}
+
+test "with no events, each spell of rain after the wait is listed once" {
+  rain = wet_from(3, [250, 0, 0, 0, 0, 0, 0, none]) + readings("Palo", 10, [310])
+  season = Season([], rain, [])
+  statement = Statement(leyte, season, member())
+  expect statement.total == 0 and statement.cover_left == 10_000 and statement.undecided == 0
+  expect statement.overlooked_lines() == ["1 to 3, 250.00 mm, 20.00%", "8 to 10, 310.00 mm, 40.00%"]
+
+  late = Cover { ..member(), starts: Date { year: 2027, month: 10, day: 22 } }
+  expect Statement(leyte, season, late).overlooked_lines() == ["8 to 10, 310.00 mm, 40.00%"]
+}
+
+test "overlooked runs are joined through each other, but not through one that an event met" {
+  rain = wet_from(10, [100, 100, 100, 100, 100, 100, 100, 100, 101])
+  expect Statement(leyte, Season([], rain, []), member()).overlooked_lines()
+    == ["16 to 18, 301.00 mm, 40.00%"]
+  expect Statement(leyte, Season([], rain, [declared("A", 13, 15)]), member()).overlooked_lines()
+    == ["10 to 12, 300.00 mm, 40.00%", "16 to 18, 301.00 mm, 40.00%"]
+}
+
+test "an overlooked run keeps its missing days, and is shorter if fewer days are covered" {
+  season = Season([], [Reading { gauge: "Palo", day: leyte.season.last, rain: 200 }], [])
+  expect Statement(leyte, season, member()).overlooked_lines() == ["29 to 31, 200.00 mm, 20.00%"]
+
+  late = Cover { ..member(), starts: Date { year: 2027, month: 12, day: 17 } }
+  expect Statement(leyte, season, late).overlooked_lines() == ["31 to 31, 200.00 mm, 20.00%"]
 }
