@@ -30,6 +30,18 @@ func (l *loan) reading(r Reading) C.typhoon_Reading {
 	return C.typhoon_Reading{gauge: l.text(r.Gauge), day: r.Day.toC(), rain: C.int64_t(r.Rain)}
 }
 
+func (l *loan) storm(s Storm) C.typhoon_NamedTrack {
+	var fixes C.typhoon_FixList
+	fixes.data, fixes.size = lend(l, convert(s.Track, Fix.toC))
+	return C.typhoon_NamedTrack{name: l.text(s.Name), fixes: fixes}
+}
+
+func (l *loan) declaredEvent(e DeclaredEvent) C.typhoon_DeclaredEvent {
+	var storms C.typhoon_TextList
+	storms.data, storms.size = lend(l, convert(e.Storms, l.text))
+	return C.typhoon_DeclaredEvent{id: l.text(e.ID), days: e.Days.toC(), storms: storms}
+}
+
 func (l *loan) payment(p Payment) C.typhoon_Payment {
 	return C.typhoon_Payment{event: l.text(p.Event), days: p.Days.toC(), amount: C.int64_t(p.Amount)}
 }

@@ -15,11 +15,41 @@ func blameEvent(id string, days Days, track []Fix, rain []Reading) error {
 	if problem := cmp.Or(nameProblem(id), days.problem()); problem != "" {
 		return stopped("the event %q: %s", id, problem)
 	}
+	return cmp.Or(blameTrack(track), blameRain(rain))
+}
+
+// blameSeason does the same for a season.
+func blameSeason(storms []Storm, rain []Reading, events []DeclaredEvent) error {
+	for i, storm := range storms {
+		if problem := nameProblem(storm.Name); problem != "" {
+			return stopped("storms[%d]: %s", i, problem)
+		}
+		if err := blameTrack(storm.Track); err != nil {
+			return stopped("storm %s: %v", storm.Name, err)
+		}
+	}
+	if err := blameRain(rain); err != nil {
+		return err
+	}
+	for i, event := range events {
+		named := cmp.Or(convert(event.Storms, nameProblem)...)
+		if problem := cmp.Or(nameProblem(event.ID), event.Days.problem(), named); problem != "" {
+			return stopped("events[%d], the event %q: %s", i, event.ID, problem)
+		}
+	}
+	return nil
+}
+
+func blameTrack(track []Fix) error {
 	for i, fix := range track {
 		if problem := fix.problem(); problem != "" {
 			return stopped("track[%d], the fix at %s: %s", i, fix.At.Format(time.RFC3339), problem)
 		}
 	}
+	return nil
+}
+
+func blameRain(rain []Reading) error {
 	for i, reading := range rain {
 		if problem := reading.problem(); problem != "" {
 			return stopped("rain[%d], the reading of gauge %q for %v: %s", i, reading.Gauge, reading.Day, problem)
@@ -28,7 +58,7 @@ func blameEvent(id string, days Days, track []Fix, rain []Reading) error {
 	return nil
 }
 
-// blameCover does the same for a cover and its payments.
+// blameCover names the first bad record among a cover and its payments.
 func blameCover(c Cover) error {
 	if problem := cmp.Or(nameProblem(c.Market), c.Amount.problem(), c.Starts.problem()); problem != "" {
 		return stopped("the cover in %q that starts on %v: %s", c.Market, c.Starts, problem)

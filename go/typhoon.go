@@ -1,7 +1,8 @@
-// Package typhoon compiles weather-based insurance terms, and works out what an event pays a member.
+// Package typhoon compiles weather-based insurance terms, and works out what an event or a whole
+// season pays a member.
 //
-// The rules are in the Stet library, which this package only wraps. A Terms or an Event never
-// changes, so any number of goroutines may share one, and neither has to be closed.
+// The rules are in the Stet library, which this package only wraps. A Terms, an Event or a Season
+// never changes, so any number of goroutines may share one, and none has to be closed.
 package typhoon
 
 // #include "library.h"
@@ -11,6 +12,7 @@ import (
 	"cmp"
 	"fmt"
 	"runtime"
+	"slices"
 	"unicode/utf8"
 )
 
@@ -77,11 +79,8 @@ type Event struct{ handle *C.typhoon_Event }
 // doesn't count. The track is empty if there was no storm. Fixes that follow each other in time may
 // be 24 hours apart at most.
 func NewEvent(id string, days Days, track []Fix, rain []Reading) (*Event, error) {
-	for i, fix := range track {
-		// The library would take Go's zero time for a real one, in the year 1.
-		if fix.At.IsZero() {
-			return nil, &EventError{Message: fmt.Sprintf("track[%d] has no time", i)}
-		}
+	if i := slices.IndexFunc(track, Fix.hasNoTime); i >= 0 {
+		return nil, &EventError{Message: fmt.Sprintf("track[%d] has no time", i)}
 	}
 
 	var result C.typhoon_EventOrEventError
@@ -105,3 +104,6 @@ func NewEvent(id string, days Days, track []Fix, rain []Reading) (*Event, error)
 	runtime.AddCleanup(handle, heap.free, memory)
 	return &Event{handle}, nil
 }
+
+// The library would take Go's zero time for a real one, in the year 1.
+func (f Fix) hasNoTime() bool { return f.At.IsZero() }
