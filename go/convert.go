@@ -65,6 +65,8 @@ func textFromC(t C.typhoon_Text) string {
 
 func dateFromC(d C.typhoon_Date) Date { return Date{int(d.year), time.Month(d.month), int(d.day)} }
 
+func daysFromC(d C.typhoon_Days) *Days { return &Days{dateFromC(d.first), dateFromC(d.last)} }
+
 func timeFromC(seconds C.int64_t) time.Time { return time.Unix(int64(seconds), 0).In(PhilippineTime) }
 
 func fixFromC(f C.typhoon_Fix) Fix {
@@ -97,22 +99,30 @@ var statuses = [...]Status{
 	C.typhoon_Status_undecided:   Undecided,
 }
 
+func tierFromC(c C.typhoon_Clause) *Tier {
+	return &Tier{Share(c.share), int(c.line), textFromC(c.text)}
+}
+
+func measurementFromC(m *C.typhoon_Measurement) (*Approach, *RainTotal) {
+	if m.kind == C.typhoon_Measurement_storm {
+		return approachFromC(member[C.typhoon_Approach](&m.anon0)), nil
+	}
+	return nil, totalFromC(member[C.typhoon_Total](&m.anon0))
+}
+
 func findingFromC(f C.typhoon_Finding) Finding {
 	finding := Finding{Trigger: textFromC(f.trigger), Status: statuses[f.status]}
 	if f.days.is_some {
-		finding.Days = &Days{dateFromC(f.days.value.first), dateFromC(f.days.value.last)}
+		finding.Days = daysFromC(f.days.value)
 	}
 	if f.outcome.tier.is_some {
-		tier := f.outcome.tier.value
-		finding.Tier = &Tier{Share(tier.share), int(tier.line), textFromC(tier.text)}
+		finding.Tier = tierFromC(f.outcome.tier.value)
 	}
 	if f.outcome.measurement.is_some {
-		switch measurement := &f.outcome.measurement.value; measurement.kind {
-		case C.typhoon_Measurement_storm:
-			finding.Storm = approachFromC(member[C.typhoon_Approach](&measurement.anon0))
-		case C.typhoon_Measurement_rain:
-			finding.Rain = totalFromC(member[C.typhoon_Total](&measurement.anon0))
-		}
+		finding.Storm, finding.Rain = measurementFromC(&f.outcome.measurement.value)
+	}
+	if f.outcome.storm.is_some {
+		finding.StormName = textFromC(f.outcome.storm.value)
 	}
 	if missing := f.outcome.missing_days; missing.size > 0 {
 		finding.MissingDays = convert(unsafe.Slice(missing.data, missing.size), dateFromC)
@@ -132,4 +142,44 @@ func settlementFromC(s *C.typhoon_Settlement) Settlement {
 		settlement.Deciding = &settlement.Findings[s.deciding.value]
 	}
 	return settlement
+}
+
+func coverErrorFromC(e *C.typhoon_CoverError) *CoverError { return &CoverError{textFromC(e.message)} }
+
+func entryFromC(e C.typhoon_Entry) Entry {
+	entry := Entry{Event: textFromC(e.event), Days: *daysFromC(e.days)}
+	if e.verdict.kind == C.typhoon_Verdict_settled {
+		settlement := settlementFromC(member[C.typhoon_Settlement](&e.verdict.anon0))
+		entry.Settlement = &settlement
+	} else {
+		entry.Refusal = coverErrorFromC(member[C.typhoon_CoverError](&e.verdict.anon0))
+	}
+	return entry
+}
+
+func paymentFromC(p C.typhoon_Payment) Payment {
+	return Payment{textFromC(p.event), *daysFromC(p.days), Money(p.amount)}
+}
+
+func overlookedFromC(o C.typhoon_Overlooked) Overlooked {
+	overlooked := Overlooked{Trigger: textFromC(o.trigger), Tier: *tierFromC(o.tier)}
+	overlooked.Storm, overlooked.Rain = measurementFromC(&o.measurement)
+	if o.storm.is_some {
+		overlooked.StormName = textFromC(o.storm.value)
+	}
+	if o.days.is_some {
+		overlooked.Days = daysFromC(o.days.value)
+	}
+	return overlooked
+}
+
+func statementFromC(s *C.typhoon_Statement) Statement {
+	return Statement{
+		Entries:    convert(unsafe.Slice(s.entries.data, s.entries.size), entryFromC),
+		Total:      Money(s.total),
+		CoverLeft:  Money(s.cover_left),
+		Undecided:  Money(s.undecided),
+		Payments:   convert(unsafe.Slice(s.payments.data, s.payments.size), paymentFromC),
+		Overlooked: convert(unsafe.Slice(s.overlooked.data, s.overlooked.size), overlookedFromC),
+	}
 }

@@ -52,8 +52,9 @@ const (
 type Finding struct {
 	Trigger     string
 	Status      Status
-	Days        *Days // The days of the event that counted, if any did.
-	Tier        *Tier // The highest tier that was met, if any was.
+	Days        *Days  // The days of the event that counted, if any did.
+	Tier        *Tier  // The highest tier that was met, if any was.
+	StormName   string `json:",omitempty"` // In a statement, the storm that was measured.
 	Storm       *Approach
 	Rain        *RainTotal
 	MissingDays []Date // The days that neither gauge has a reading for.
@@ -111,8 +112,7 @@ func (t *Terms) Settle(event *Event, cover Cover) (Settlement, error) {
 	defer memory.free()
 
 	if result.kind != C.typhoon_SettlementOrCoverError_ok {
-		failure := member[C.typhoon_CoverError](&result.anon0)
-		return Settlement{}, &CoverError{Message: textFromC(failure.message)}
+		return Settlement{}, coverErrorFromC(member[C.typhoon_CoverError](&result.anon0))
 	}
 	return settlementFromC(member[C.typhoon_Settlement](&result.anon0)), nil
 }
