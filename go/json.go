@@ -56,6 +56,18 @@ func (r *Reading) UnmarshalJSON(data []byte) error { return readRecord(data, r) 
 func (c *Cover) UnmarshalJSON(data []byte) error   { return readRecord(data, c) }
 func (p *Payment) UnmarshalJSON(data []byte) error { return readRecord(data, p) }
 
+func (e *DeclaredEvent) UnmarshalJSON(data []byte) error { return readRecord(data, e) }
+
+// UnmarshalJSON puts the storm's name, if it has one, in the refusal of any of its fixes.
+func (s *Storm) UnmarshalJSON(data []byte) error {
+	err := readRecord(data, s)
+	var named struct{ Name string }
+	if err != nil && json.Unmarshal(data, &named) == nil && named.Name != "" {
+		return fmt.Errorf("storm %s: %w", named.Name, err)
+	}
+	return err
+}
+
 // ParseEvent reads an event from a JSON object that has NewEvent's arguments as its "id", "days",
 // "track" and "rain". It needs all four, so an event with no storm has "track": [].
 func ParseEvent(data []byte) (*Event, error) {
@@ -69,6 +81,20 @@ func ParseEvent(data []byte) (*Event, error) {
 		return nil, err
 	}
 	return NewEvent(records.ID, records.Days, records.Track, records.Rain)
+}
+
+// ParseSeason reads a season from a JSON object that has NewSeason's arguments as its "storms", "rain"
+// and "events". It needs all three.
+func ParseSeason(data []byte) (*Season, error) {
+	var records struct {
+		Storms []Storm         `json:"storms"`
+		Rain   []Reading       `json:"rain"`
+		Events []DeclaredEvent `json:"events"`
+	}
+	if err := readRecord(data, &records); err != nil {
+		return nil, err
+	}
+	return NewSeason(records.Storms, records.Rain, records.Events)
 }
 
 // readRecord insists on each of a struct's fields, exactly once, and ignores any other key. Go
@@ -144,7 +170,8 @@ func readField(key string, value json.RawMessage, into reflect.Value) error {
 	}
 
 	// Go would replace the bad bytes, and the name would then match nothing in the terms.
-	if into.Kind() == reflect.String && !utf8.Valid(value) {
+	isText := into.Kind() == reflect.String || into.Type() == reflect.TypeFor[[]string]()
+	if isText && !utf8.Valid(value) {
 		return fmt.Errorf("%q has to be saved as UTF-8, and %+q isn't", key, value)
 	}
 	return nil

@@ -78,3 +78,30 @@ func TestAnEventMayHaveNoStormAndOtherKeys(t *testing.T) {
 		expectError[error](t, err, "")
 	}
 }
+
+func seasonJSON(storms []Storm, rain []Reading, events []DeclaredEvent) string {
+	return encode(map[string]any{"storms": storms, "rain": rain, "events": events})
+}
+
+func TestASeasonAndItsStatementReadBack(t *testing.T) {
+	want := must(leyte().Statement(must(NewSeason(heavySeason())), founder()))
+	got := must(leyte().Statement(must(ParseSeason([]byte(seasonJSON(heavySeason())))), founder()))
+	expectEqual(t, got, want)
+	expectEqual(t, encode(must(decode[Statement](encode(got)))), encode(want))
+	must(ParseSeason([]byte(seasonJSON(nil, nil, nil))))
+}
+
+func TestASeasonsJSONSaysWhatIsWrong(t *testing.T) {
+	for _, slip := range []struct{ good, bad, want string }{
+		{`"wind_kph":150`, `"wind_kph":999`, "storm Bagwis: track[0]"},
+		{`"wind_kph":150`, `"wind_kph":150.05`, "storm Bagwis: 150.05 isn't a number"},
+		{`"wind_kph":150`, `"wind":150`, `storm Bagwis: "wind_kph" is missing`},
+		{`["Bagwis"]`, "[\"Bagwis\xf1\"]", "UTF-8"},
+		{`["Bagwis"]`, `[null]`, `B names an unknown storm, ""`},
+		{`"storms":[{`, `"storms":[null,{`, `"name" is missing`},
+		{`"events":[{`, `"events":[null,{`, `"id" is missing`},
+	} {
+		_, err := ParseSeason([]byte(strings.Replace(seasonJSON(busySeason()), slip.good, slip.bad, 1)))
+		expectError[error](t, err, slip.want)
+	}
+}
