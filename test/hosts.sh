@@ -9,3 +9,5 @@ go vet ./...
 go test -count=1 ./...
 go run ./cmd/payout ../examples/leyte.terms ../examples/amihan.json ../examples/members.json |
   diff cmd/payout/testdata/amihan.txt -
+go run ./cmd/payout -season ../examples/leyte.terms ../examples/season.json ../examples/members.json |
+  diff cmd/payout/testdata/season.txt -

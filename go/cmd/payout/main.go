@@ -1,5 +1,5 @@
-// Payout prints what an event pays each member, and why. It stands in for the association's
-// service, but sends no money and saves nothing.
+// Payout prints what an event or a whole season pays each member, and why. It stands in for the
+// association's service, but sends no money and saves nothing.
 package main
 
 import (
@@ -20,11 +20,16 @@ type member struct {
 }
 
 func main() {
-	if len(os.Args) != 4 {
+	args, command := os.Args[1:], run
+	if len(args) > 0 && args[0] == "-season" {
+		args, command = args[1:], runSeason
+	}
+	if len(args) != 3 {
 		fmt.Fprintln(os.Stderr, "usage: payout TERMS EVENT.json MEMBERS.json")
+		fmt.Fprintln(os.Stderr, "       payout -season TERMS SEASON.json MEMBERS.json")
 		os.Exit(2)
 	}
-	if err := run(os.Stdout, os.Args[1], os.Args[2], os.Args[3]); err != nil {
+	if err := command(os.Stdout, args[0], args[1], args[2]); err != nil {
 		fmt.Fprintln(os.Stderr, err)
 		os.Exit(1)
 	}
@@ -55,7 +60,7 @@ func run(out io.Writer, termsFile, eventFile, membersFile string) error {
 			refusals = append(refusals, fmt.Errorf("%s: %w", m.Name, err))
 			continue
 		}
-		printSettlement(buffer, m, settlement)
+		printSettlement(buffer, m.Name+", "+m.Cover.Market, settlement)
 	}
 	return errors.Join(errors.Join(refusals...), buffer.Flush())
 }
@@ -78,9 +83,8 @@ func readJSON[T any](data []byte) (value T, err error) {
 
 func readTerms(data []byte) (*typhoon.Terms, error) { return typhoon.Compile(string(data)) }
 
-func printSettlement(out io.Writer, m member, s typhoon.Settlement) {
-	fmt.Fprintf(out, "%s, %s: pay %v (earned %v, cover left %v)\n",
-		m.Name, m.Cover.Market, s.Payout, s.Earned, s.CoverLeft)
+func printSettlement(out io.Writer, title string, s typhoon.Settlement) {
+	fmt.Fprintf(out, "%s: pay %v (earned %v, cover left %v)\n", title, s.Payout, s.Earned, s.CoverLeft)
 	if s.Deciding != nil {
 		fmt.Fprintf(out, "  Decided by %s\n", s.Deciding.Trigger)
 	}
@@ -94,24 +98,31 @@ func printSettlement(out io.Writer, m member, s typhoon.Settlement) {
 
 func printFinding(out io.Writer, f typhoon.Finding) {
 	fmt.Fprintf(out, "  %s: %s\n", f.Trigger, f.Status)
-	if f.Tier != nil {
-		fmt.Fprintf(out, "    line %d: %s\n", f.Tier.Line, f.Tier.Text)
+	printEvidence(out, f.Tier, f.StormName, f.Storm, f.Rain)
+	for _, day := range f.MissingDays {
+		fmt.Fprintf(out, "    no reading for %v\n", day)
 	}
-	if f.Storm != nil {
+}
+
+func printEvidence(out io.Writer, tier *typhoon.Tier, stormName string, storm *typhoon.Approach, rain *typhoon.RainTotal) {
+	if tier != nil {
+		fmt.Fprintf(out, "    line %d: %s\n", tier.Line, tier.Text)
+	}
+	if stormName != "" {
+		fmt.Fprintf(out, "    storm %s\n", stormName)
+	}
+	if storm != nil {
 		fmt.Fprintf(out, "    %v away with winds of %v, at %s\n",
-			f.Storm.Distance, f.Storm.Wind, f.Storm.At.Format(time.DateTime))
+			storm.Distance, storm.Wind, storm.At.Format(time.DateTime))
 	}
-	if f.Rain != nil {
-		fmt.Fprintf(out, "    %v in all\n", f.Rain.Total)
-		for _, day := range f.Rain.Days {
+	if rain != nil {
+		fmt.Fprintf(out, "    %v in all\n", rain.Total)
+		for _, day := range rain.Days {
 			gauge := day.Reading.Gauge
 			if day.IsBackup {
 				gauge += " (backup)"
 			}
 			fmt.Fprintf(out, "      %v: %v at %s\n", day.Reading.Day, day.Reading.Rain, gauge)
 		}
-	}
-	for _, day := range f.MissingDays {
-		fmt.Fprintf(out, "    no reading for %v\n", day)
 	}
 }

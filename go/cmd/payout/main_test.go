@@ -3,6 +3,7 @@ package main
 import (
 	"encoding/json"
 	"errors"
+	"io"
 	"os"
 	"path/filepath"
 	"regexp"
@@ -14,6 +15,7 @@ import (
 const (
 	terms   = "../../../examples/leyte.terms"
 	event   = "../../../examples/amihan.json"
+	season  = "../../../examples/season.json"
 	members = "../../../examples/members.json"
 )
 
@@ -94,11 +96,16 @@ func slips(key, value string) []string {
 }
 
 func TestNobodyIsPaidAfterASlipInAnyField(t *testing.T) {
-	for which, file := range []string{event, members} {
+	trySlips(t, run, event)
+	trySlips(t, runSeason, season)
+}
+
+func trySlips(t *testing.T, run func(io.Writer, string, string, string) error, weather string) {
+	for which, file := range []string{weather, members} {
 		text := contents(t, file)
 		for _, at := range regexp.MustCompile(`"(\w+)": `).FindAllStringSubmatchIndex(text, -1) {
 			key := text[at[2]:at[3]]
-			if key == "name" || key == "cover" {
+			if file == members && (key == "name" || key == "cover") {
 				continue // A member is the service's own record, and not the library's.
 			}
 			var value json.RawMessage
@@ -107,7 +114,7 @@ func TestNobodyIsPaidAfterASlipInAnyField(t *testing.T) {
 			}
 
 			for _, slip := range slips(key, string(value)) {
-				files := []string{event, members}
+				files := []string{weather, members}
 				files[which] = changed(t, file, text, text[:at[0]]+slip+text[at[1]+len(value):])
 				var out strings.Builder
 				if err := run(&out, terms, files[0], files[1]); err == nil || out.Len() > 0 {

@@ -1,0 +1,48 @@
+package main
+
+import (
+	"errors"
+	"strings"
+	"syscall"
+	"testing"
+)
+
+func TestTheExampleSeason(t *testing.T) {
+	var out strings.Builder
+	err := runSeason(&out, terms, season, members)
+	if err != nil || out.String() != contents(t, "testdata/season.txt") {
+		t.Errorf("got error %v, and:\n%s", err, &out)
+	}
+	if err := runSeason(&disk{out.Len() - 1}, terms, season, members); !errors.Is(err, syscall.ENOSPC) {
+		t.Errorf("with no room for the last byte, got error %v", err)
+	}
+}
+
+func TestABadCoverIsLeftOutOfTheTotal(t *testing.T) {
+	var out strings.Builder
+	err := runSeason(&out, terms, season, changed(t, members, "Ormoc", "Cebu"))
+	if err == nil || err.Error() != "Ben: the terms have no market called Cebu" {
+		t.Errorf("got error %v", err)
+	}
+	if strings.Contains(out.String(), "Ben") || !strings.HasSuffix(out.String(), "Total to send: PHP 10000.00\n") {
+		t.Errorf("got:\n%s", &out)
+	}
+}
+
+func TestARefusedEventIsShownInItsStatement(t *testing.T) {
+	var out strings.Builder
+	err := runSeason(&out, terms, season, changed(t, members, "August monsoon", "Amihan"))
+	const want = "\n  Amihan, 2027-11-19 to 2027-11-22: refused: Amihan was paid for other days"
+	if err != nil || !strings.Contains(out.String(), want) {
+		t.Errorf("got error %v, and:\n%s", err, &out)
+	}
+}
+
+func TestTheAssociationsTotalDoesNotOverflow(t *testing.T) {
+	const rich = `{"name": "Luz", "cover": {"market": "Tacloban", "amount": 9e16, "starts": "2027-06-01", "payments": []}},`
+	var out strings.Builder
+	err := runSeason(&out, terms, season, changed(t, members, "[", "["+rich+rich))
+	if err != nil || !strings.HasSuffix(out.String(), "Total to send: PHP 144000000000011875.13\n") {
+		t.Errorf("got error %v, and:\n%s", err, &out)
+	}
+}
