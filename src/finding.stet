@@ -203,8 +203,20 @@ fn Outcome.status(self) -> Status {
 
 // Each storm is measured by itself. The highest tier wins, then the nearest, and then the first.
 fn worst_storm_outcome(tiers: [StormTier], market: Market, storms: [Storm], days: Days) -> Outcome {
+  claim result == Outcome {}
+    or any storm in storms { result == storm_outcome(tiers, market, storm, days) }
+  claim every storm in storms {
+    not storm_outcome(tiers, market, storm, days).outranks(result)
+  }
+
   var worst = Outcome {}
-  for storm in storms {
+  for at, storm in storms {
+    invariant worst == Outcome {}
+      or any earlier in storms[..at] { worst == storm_outcome(tiers, market, earlier, days) }
+    invariant every earlier in storms[..at] {
+      not storm_outcome(tiers, market, earlier, days).outranks(worst)
+    }
+
     outcome = storm_outcome(tiers, market, storm, days)
     if outcome.outranks(worst) { worst = outcome }
   }
@@ -215,10 +227,35 @@ fn worst_storm_outcome(tiers: [StormTier], market: Market, storms: [Storm], days
 fn Outcome.outranks(self, other: Outcome) -> Bool {
   some(:storm(own)) = @measurement else return false
   some(:storm(rival)) = other.measurement else return true
-  @share() > other.share() or (@share() == other.share() and own.distance < rival.distance)
+  if @tier?.share == other.tier?.share { return own.distance < rival.distance }
+  other.tier is none or @share() > other.share()
 }
 
 pub fn storm_outcome(tiers: [StormTier], market: Market, storm: Storm, days: Days) -> Outcome {
+  claim if result.tier is some(tier) {
+    storm_earns(tiers, market, storm, days, tier.share)
+      and result.measurement is some(:storm(seen))
+      and any reached in tiers {
+        reached.clause == tier and seen.distance <= reached.distance and seen.wind >= reached.wind
+      }
+  }
+
+  claim every share: Share {
+    if storm_earns(tiers, market, storm, days, share) {
+      result.tier is some(tier) and tier.share >= share
+    }
+  }
+
+  claim result.possible_share == result.share() and result.missing_days.is_empty()
+  claim if result.measurement is some(:storm(seen)) {
+    result.storm == storm.name
+      and storm.track.legs.has(seen.leg)
+      and seen.is_true_for(market.place)
+      and days.seconds().has(seen.at)
+  } else {
+    result == Outcome {}
+  }
+
   met = tiers.filter(tier => {
     storm.track.closest(market.place, tier.wind, days.seconds()) is some(seen)
       and seen.distance <= tier.distance

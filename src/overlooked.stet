@@ -82,13 +82,19 @@ fn runs_that_meet(
   season: Season,
   covered: Days,
 ) -> List<Run> {
+  claim every run in result {
+    season.records.sum(market.gauges, run.days.dates()) == run.rain.units
+  }
+
   dates = covered.dates()
   size = min(length, dates.size)
   var runs = List<Run>()
   for start, total in season.records.run_totals(market.gauges, dates, size) {
     rain = total else continue
     tier = highest_rain_tier(tiers, rain) else continue
-    runs.push(Run { days: Days { first: dates[start], last: dates[start + size - 1] }, rain, tier })
+    days = Days { first: dates[start], last: dates[start + size - 1] }
+    prove days.dates() == dates[start..start + size]
+    runs.push(Run { days, rain, tier })
   }
 
   runs
@@ -97,6 +103,8 @@ fn runs_that_meet(
 // A spell is a chain of runs that share days. The earliest of its wettest runs stands for it.
 // The runs are by date and of one length, so each only has to be compared with the one before.
 fn wettest_of_each_spell(runs: [Run]) -> List<Run> {
+  claim every kept in result { runs.has(kept) }
+
   var wettest = List<Run>()
   for at, run in runs {
     if at == 0 or not runs[at - 1].days.overlaps(run.days) {

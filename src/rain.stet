@@ -112,7 +112,7 @@ pub spec fn Total.is_true_for(self, records: Records, gauges: Gauges, days: [Dat
 }
 
 // The measured rain of these days in hundredths of a millimeter, unless all of them are missing.
-spec fn Records.sum(self, gauges: Gauges, days: [Date]) -> Int? {
+pub spec fn Records.sum(self, gauges: Gauges, days: [Date]) -> Int? {
   if days.all(day => @lack(gauges, day)) { return none }
   days.sum(day => @counted(gauges, day))
 }
