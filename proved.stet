@@ -1,21 +1,25 @@
 // Rules that span several calls of the library. This file is only here for its proofs.
 
-part proofs/late, proofs/records
+part proofs/late, proofs/records, proofs/statements
 
 import time { Date }
 import ./src/calendar { Days, local_day }
 import ./src/cover { Cover, Payment }
 import ./src/event { Event }
-import ./src/finding { Measurement, awaits, covered_days, decide, earns }
+import ./src/finding { Measurement, Outcome, awaits, covered_days, decide, earns }
 import ./src/leg { Fix, Leg }
 import ./src/money { Amount, Share }
 import ./src/rain {
   DailyRain, Gauges, Reading, Records, Total, filling_gaps_keeps_runs, fit_in_days, is_missing,
   readings_reach, records_follow_readings, stands_for,
 }
+import ./src/season { Season, are_apart }
 import ./src/terms { Market, Peril, RainTier, StormTier, Terms, Trigger }
 import ./src/track { every_leg_counts, is_leg_of }
-import ./typhoon { may_yet_qualify, owed, qualifies, settle, worth }
+import ./typhoon {
+  Entry, Statement, are_payments_of, left_after, may_yet_qualify, owed, qualifies, settle,
+  settled_alone, worth,
+}
 
 // What the service does for each event: it settles it, and records the payout.
 fn pay(terms: Terms, event: Event, edit cover: Cover) -> Amount {

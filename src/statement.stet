@@ -37,12 +37,83 @@ pub fn Entry.share(self) -> Share {
 
 fn Entry.payment(self) -> Payment { Payment { event: @event, days: @days, amount: @payout() } }
 
+// Whether this is what settling the event alone gives, when only `left` centavos can be paid.
+pub spec fn Verdict.follows(self, terms: Terms, event: Event, cover: Cover, left: Int) -> Bool {
+  match self {
+    :refused(_) => not cover.is_consistent(terms.season, event)
+    :settled(own) => settled_alone(terms, event, cover) is some(alone)
+      and own.findings == alone.findings
+      and own.deciding == alone.deciding
+      and own.earned == alone.earned
+      and own.payout.units == min(alone.payout.units, left)
+      and own.payout.units + own.undecided.units
+        == min(alone.payout.units + alone.undecided.units, left)
+      and own.cover_left.units == left - own.payout.units
+  }
+}
+
+// Only claims call this. Where it gives a settlement, a proof knows that `settle` returned.
+pub fn settled_alone(terms: Terms, event: Event, cover: Cover) -> Settlement? {
+  settle(terms, event, cover) catch _ { return none }
+}
+
+// The centavos of the cover that its payments and these entries leave.
+pub spec fn left_after(cover: Cover, entries: [Entry]) -> Int {
+  cover.amount.units - cover.paid() - entries.sum(entry => entry.payout().units)
+}
+
+// Whether there's one payment for each payout above zero, in order, with its event's id and days.
+pub spec fn are_payments_of(payments: [Payment], entries: [Entry]) -> Bool {
+  paying = entries.filter(entry => entry.payout() > 0)
+  payments.size == paying.size and every i, payment in payments {
+    payment.event == paying[i].event
+      and payment.days == paying[i].days
+      and payment.amount == paying[i].payout()
+  }
+}
+
 export fn Statement.new(terms: Terms, season: Season, cover: Cover) -> Statement fails CoverError {
+  claim succeeds == (terms.markets.has(cover.market) and cover.fits(terms.season))
+
+  // Each event is settled as it would be alone, but earlier payouts come off the cover first.
+  claim if succeeds {
+    result.entries.size == season.events.size and every at, entry in result.entries {
+      event = season.events[at]
+      entry.event == event.id
+        and entry.days == event.days
+        and entry.verdict.follows(terms, event, cover, left_after(cover, result.entries[..at]))
+    }
+  }
+
+  // A statement never takes a member past the cover.
+  claim if succeeds {
+    cover.paid() + result.total.units + result.cover_left.units == cover.amount.units
+      and result.total.units == result.entries.sum(entry => entry.payout().units)
+  }
+
+  // What's recorded is what's sent.
+  claim if succeeds { are_payments_of(result.payments, result.entries) }
+  claim if succeeds {
+    result.payments.sum(payment => payment.amount.units) == result.total.units
+  }
+
+  claim if succeeds {
+    result.undecided.units
+      == min(result.entries.sum(entry => entry.undecided().units), result.cover_left.units)
+  }
+
   market = market_of(terms, cover)
   unpaid = cover.unpaid(terms.season)
 
   var entries = List<Entry>(), left = unpaid
-  for event in season.events {
+  for at, event in season.events {
+    invariant entries.size == at and left.units == left_after(cover, entries)
+    invariant every i, done in entries {
+      done.event == season.events[i].id
+        and done.days == season.events[i].days
+        and done.verdict.follows(terms, season.events[i], cover, left_after(cover, entries[..i]))
+    }
+
     entry = Entry { event: event.id, days: event.days, verdict: judge(terms, event, cover, left) }
     left -= entry.payout()
     entries.push(entry)
@@ -58,7 +129,7 @@ export fn Statement.new(terms: Terms, season: Season, cover: Cover) -> Statement
     total: unpaid - left,
     cover_left: left,
     undecided: undecided_within(entries, left),
-    payments: entries.map(entry => entry.payment()).filter(payment => payment.amount > 0),
+    payments: entries.filter(entry => entry.payout() > 0).map(entry => entry.payment()),
     entries,
     overlooked,
   }
@@ -66,6 +137,8 @@ export fn Statement.new(terms: Terms, season: Season, cover: Cover) -> Statement
 
 // Settles an event against the cover's own payments, when earlier events have left only this much.
 fn judge(terms: Terms, event: Event, cover: Cover, left: Amount) -> Verdict {
+  claim if terms.markets.has(cover.market) { result.follows(terms, event, cover, left.units) }
+
   alone = settle(terms, event, cover) catch refusal { return :refused(refusal) }
   payout = min(alone.payout, left)
   cover_left = left - payout
