@@ -299,7 +299,20 @@ fn rain_outcome(
   }
 }
 
+// Whether this is a tier that the rain meets, and none that it meets pays more.
+pub spec fn is_highest(clause: Clause, tiers: [RainTier], rain: Millimeters) -> Bool {
+  (any tier in tiers { tier.clause == clause and rain >= tier.total }) and every tier in tiers {
+    if rain >= tier.total { tier.clause.share <= clause.share }
+  }
+}
+
 pub fn highest_rain_tier(tiers: [RainTier], rain: Millimeters) -> Clause? {
+  claim if result is some(clause) {
+    is_highest(clause, tiers, rain)
+  } else {
+    every tier in tiers { rain < tier.total }
+  }
+
   met = tiers.filter(tier => rain >= tier.total)
   met.max_by(tier => tier.clause.share)?.clause
 }

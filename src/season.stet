@@ -31,6 +31,9 @@ pub spec fn are_apart(earlier: Event, later: Event) -> Bool {
     }
 }
 
+// All of the season's storms and rain, as if they were one event on these days.
+pub spec fn Season.as_one_event(self, days: Days) -> Event { Event.of("", days, @storms, @records) }
+
 pub data SeasonError { message: Text }
 
 export fn Season.new(storms: [NamedTrack], rain: [Reading], events: [DeclaredEvent]) -> Season

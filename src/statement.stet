@@ -4,7 +4,7 @@ part of typhoon
 
 import ./calendar { Days }
 import ./cover { Payment }
-import ./overlooked { Overlooked, find_overlooked }
+import ./overlooked { Overlooked, find_overlooked, is_shown }
 import ./season { Season }
 
 pub data Statement {
@@ -31,6 +31,10 @@ pub fn Entry.undecided(self) -> Amount {
 
 // The share of the highest tier that the event met, by any trigger.
 pub fn Entry.share(self) -> Share {
+  claim result == 0
+    or (@verdict is :settled(own)
+      and own.findings.any(found => found.outcome.tier?.share == result))
+
   :settled(settlement) = @verdict else return 0
   highest_share(settlement.findings)
 }
@@ -102,6 +106,22 @@ export fn Statement.new(terms: Terms, season: Season, cover: Cover) -> Statement
       == min(result.entries.sum(entry => entry.undecided().units), result.cover_left.units)
   }
 
+  // If covered weather meets a tier, at least that share is shown, in an event or as overlooked.
+  claim if succeeds {
+    every share: Share {
+      if qualifies(terms, season.as_one_event(terms.season), cover, share) {
+        result.entries.any(entry => entry.share() >= share)
+          or result.overlooked.any(item => item.tier.share >= share)
+      }
+    }
+  }
+
+  claim if succeeds {
+    every item in result.overlooked {
+      qualifies(terms, season.as_one_event(terms.season), cover, item.tier.share)
+    }
+  }
+
   market = market_of(terms, cover)
   unpaid = cover.unpaid(terms.season)
 
@@ -119,19 +139,13 @@ export fn Statement.new(terms: Terms, season: Season, cover: Cover) -> Statement
     entries.push(entry)
   }
 
-  met = entries.map(entry => entry.share())
-  overlooked = terms.triggers.flat_map(trigger => {
-    covered = covered_days(trigger, terms.season, cover.starts, terms.season)
-    find_overlooked(trigger, market, season, met, covered)
-  })
-
   Statement {
     total: unpaid - left,
     cover_left: left,
     undecided: undecided_within(entries, left),
     payments: entries.filter(entry => entry.payout() > 0).map(entry => entry.payment()),
+    overlooked: all_overlooked(terms, season, cover, market, entries.map(entry => entry.share())),
     entries,
-    overlooked,
   }
 }
 
@@ -150,4 +164,46 @@ fn undecided_within(entries: [Entry], left: Amount) -> Amount {
   var undecided: Amount = 0
   for entry in entries { undecided += min(entry.undecided(), left - undecided) }
   undecided
+}
+
+fn all_overlooked(
+  terms: Terms,
+  season: Season,
+  cover: Cover,
+  market: Market,
+  met: [Share],
+) -> List<Overlooked> {
+  require met.size == season.events.size
+  proved require terms.markets.get(cover.market) == market
+
+  spec whole = season.as_one_event(terms.season)
+
+  claim every share: Share {
+    if qualifies(terms, whole, cover, share) { is_shown(share, met, result) }
+  }
+
+  claim every item in result { qualifies(terms, whole, cover, item.tier.share) }
+
+  var found = List<Overlooked>()
+  for at, trigger in terms.triggers {
+    invariant every item in found { qualifies(terms, whole, cover, item.tier.share) }
+    invariant every done in terms.triggers[..at] {
+      every share: Share {
+        if covered_days(done, terms.season, cover.starts, terms.season) is some(span)
+            and earns(done.peril, market, whole, span, share) {
+          is_shown(share, met, found)
+        }
+      }
+    }
+
+    days = covered_days(trigger, terms.season, cover.starts, terms.season) else continue
+    prove every share: Share {
+      earns(trigger.peril, market, whole, days, share)
+        == earns(trigger.peril, market, season.as_one_event(days), days, share)
+    }
+
+    found.append(find_overlooked(trigger, market, season, met, days))
+  }
+
+  found
 }
