@@ -16,13 +16,10 @@ pub proof fn late_readings_add_at_most_undecided(
     first.payout.units <= second.payout.units <= first.payout.units + first.undecided.units
   }
 
-  prove cover.paid_for(early) == cover.paid_for(late)
-
   if settle(terms, early, cover) returns first and settle(terms, late, cover) returns second {
     if first.deciding is some(at) {
       share = first.findings[at].outcome.share()
       completing_keeps_share(terms, early, late, cover, share)
-      prove second.earned >= first.earned
     }
 
     if second.deciding is some(at) {

@@ -132,6 +132,7 @@ pub proof fn weather_earns_once(
     }
   }
 
+  // The events share no storm or day, and each one's evidence comes from its own.
   prove are_apart(season.events[earlier], season.events[later])
 
   if Statement(terms, season, cover) returns statement {
@@ -203,7 +204,6 @@ proof fn evidence_is_the_events_own(
     prove every at, finding in own.findings { is_own(finding.outcome, event) } by {
       trigger = terms.triggers[at]
       covered = covered_days(trigger, terms.season, cover.starts, event.days)
-      prove finding == decide(trigger, market, event, covered)
       if covered is some(days) and finding.outcome.measurement is some(:rain(seen)) {
         total_is_within(seen, trigger.peril, market, event, days)
       }

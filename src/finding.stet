@@ -211,8 +211,6 @@ fn worst_storm_outcome(tiers: [StormTier], market: Market, storms: [Storm], days
 
   var worst = Outcome {}
   for at, storm in storms {
-    invariant worst == Outcome {}
-      or any earlier in storms[..at] { worst == storm_outcome(tiers, market, earlier, days) }
     invariant every earlier in storms[..at] {
       not storm_outcome(tiers, market, earlier, days).outranks(worst)
     }

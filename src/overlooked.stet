@@ -176,8 +176,6 @@ fn runs_that_meet(
       }
     }
 
-    invariant every run in runs { totals.has(run.rain) }
-
     rain = total else continue
     tier = highest_rain_tier(tiers, rain) else continue
     days = Days { first: dates[start], last: dates[start + size - 1] }

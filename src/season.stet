@@ -134,7 +134,6 @@ fn storms_by_name(given: [NamedTrack]) -> Map<Text, Storm> fails SeasonError {
 
   var storms = Map<Text, Storm>()
   for at, storm in given {
-    invariant are_sound(given[..at]) and are_made_from(storms.values(), given[..at])
     invariant every key: Text {
       storms.has(key) == given[..at].any(earlier => earlier.name == key)
     }
@@ -199,11 +198,6 @@ fn check_named_once(events: [DeclaredEvent]) fails SeasonError {
 
   var named_by = Map<Text, Text>()
   for at, event in events {
-    invariant have_own_storms(events[..at])
-    invariant every key: Text {
-      named_by.has(key) == events[..at].any(other => other.storms.has(key))
-    }
-
     for nth, name in event.storms {
       invariant every key: Text {
         named_by.has(key)

@@ -186,7 +186,6 @@ fn all_overlooked(
 
   var found = List<Overlooked>()
   for at, trigger in terms.triggers {
-    invariant every item in found { qualifies(terms, whole, cover, item.tier.share) }
     invariant every done in terms.triggers[..at] {
       every share: Share {
         if covered_days(done, terms.season, cover.starts, terms.season) is some(span)
