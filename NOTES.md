@@ -4,6 +4,9 @@
 - Should a payment list its event's storms? It has only an id and days. So if a storm that spans two
   events is moved from one that has paid to the other, a later statement pays for it again. For now,
   README.md makes it the service's duty never to move one.
+- Should a statement's own payouts hold days? Say that an old zero lists one of B's days under A, which
+  hasn't paid yet. For now both pay, since the ticket says "the payments as given", and they share no
+  weather. Once that's recorded, B shows a refusal until the service replaces the zero.
 
 ## Rules that must always hold
 1. A storm that passes close to my market between two recorded positions still counts, in any track

@@ -2,7 +2,8 @@
 
 A library for a market vendors' association that pays its members after severe weather, without
 inspecting each stall. It compiles insurance terms from text. Given an event's storm track and rain
-records, and a member's cover, it returns the payout and the measurements that earned it.
+records, and a member's cover, it returns the payout and the measurements that earned it. Given a
+whole season, it returns the member's statement: what each event pays, and any weather they overlook.
 
 It's written in Stet, and go/ is the Go package that calls it through cgo. It stores nothing: the
 association's service keeps the memberships and the payments, and sends the money.
@@ -28,6 +29,13 @@ Luz, Tacloban: pay PHP 6000.00 (earned PHP 6000.00, cover left PHP 4000.00)
   Three-day rain: met
     line 27: pay 20% at 200 mm
     281.4 mm in all
+```
+
+With `-season` it prints each member's statement, and ends with the association's total to send. A
+cover that's refused is left out of that total and reported, and the exit status is then 1.
+
+```sh
+go run ./cmd/payout -season ../examples/leyte.terms ../examples/season.json ../examples/members.json
 ```
 
 ## Write the terms
@@ -102,14 +110,14 @@ func settle(termsText string) (typhoon.Settlement, error) {
 ```
 
 Make the terms and the event once, and settle every member with them, from as many goroutines as
-you like. The service has four duties:
+you like. A service that settles one event at a time has four duties:
 
 1. **Declare each event,** with an id and days that take in both its wind and its rain. Weather
    outside those days doesn't count. Never let two events share a day. The library only notices that
    when the day is listed under one that has paid the member, and then it refuses the other.
    A track is one storm's, and an event is refused if a fix is more than 24 hours before the next.
    Two storms with a shorter gap can't be told apart, and the line between them can pay. If two
-   storms share a day, settle each in turn under one id.
+   storms share a day, settle each in turn under one id, or use a season.
 2. **Record each payout** in the cover's `Payments`, with that id and those days. Read the payments,
    settle and record in one transaction for each member, since the library only knows what it's told.
 3. **Keep a payment of zero with each event's latest days** among each member's `Payments`. An id
@@ -123,9 +131,48 @@ you like. The service has four duties:
 Ids, markets and gauges are matched exactly as they're spelled. A gauge that the terms don't name is
 ignored, so **if the feed misspells a main gauge, its backup decides,** and only the evidence shows it.
 
-The records can also be read from JSON like that in examples/: an event by `ParseEvent`, and a cover
-by `json.Unmarshal`. Each field has to be there exactly once, and only a list may be `null`, which
-means that it's empty. Other keys are ignored.
+The records can also be read from JSON like that in examples/: an event by `ParseEvent`, a season by
+`ParseSeason`, and a cover by `json.Unmarshal`. Each field has to be there exactly once, and only a list
+may be `null`, which means that it's empty. Other keys are ignored.
+
+## Settle a whole season
+
+A season has named storms, all the rain readings, and the declared events. Make it once, and share it
+among members and goroutines.
+
+```go
+season, err := typhoon.NewSeason(
+	[]typhoon.Storm{{Name: "Amihan", Track: track}},
+	rain,
+	[]typhoon.DeclaredEvent{{ID: "A", Days: days, Storms: []string{"Amihan"}}},
+)
+if err != nil {
+	return err
+}
+statement, err := terms.Statement(season, cover)
+```
+
+- **`Entries`** has each event's settlement, in date order, with earlier payouts taken off the cover
+  first. A storm counts only for the event that names it, and a finding's `StormName` says which one
+  was measured. An event that the payments disagree with has a `Refusal` instead, and adds nothing.
+- **`Total`** is what to send, and `Payments` is what to record. `Undecided` is the sum over the
+  events, but no more than `CoverLeft`.
+- **`Overlooked`** changes no amount. It lists a storm that meets a tier on any of the member's covered
+  days, unless the event that names it met as large a share. It lists a run of days likewise, unless an
+  event that shares a day with it did. A trigger's runs that share days are listed once, by the wettest.
+
+A season refuses events that share a day, an id or a storm, and never joins two tracks. The service
+keeps these duties:
+
+1. **Declare the events and name their storms,** and redraw them when weather is overlooked. Give each
+   storm once, with a track of its own, since one that's given under two names can pay twice.
+2. **Keep an event's id and its storms once it has paid,** even if it was settled alone. A payment
+   doesn't list storms, so one that's moved to another event can pay again in a later statement.
+3. **Record the statement's `Payments`.** Read the payments, make the statement and record in one
+   transaction for each member.
+4. **Keep a payment of zero with each event's latest days,** as above. A statement doesn't make those.
+   Replace the zero when an event is redrawn, or its old days stay held once it has paid.
+5. **Make the season and its statements again** when readings arrive, or anything is corrected.
 
 ## What's proved, and what's tested
 
@@ -159,6 +206,19 @@ Proved of the Stet code, from the arguments that reach it to the answer that it 
   the centavo.
 - **`Undecided`** is exactly what the top tier of the rain triggers with a missing day would add to
   the payout. Readings that only fill missing days never lower the payout, or add more than that.
+- **Seasons.** A season has exactly the storms, readings and events that it was given, with the events
+  in date order, and each with just the storms that it names. It's refused just when a track or the
+  readings would refuse an event, an id or a storm's name is blank or repeated, two events share a day,
+  or the events name a storm that's unknown, or name one twice.
+- **Statements.** Each event has the findings and earns the amount that it would if settled by itself.
+  Its payout and undecided amount are cut only to fit what earlier payouts left. The given payments, the
+  total and the cover that's left add up to the cover. There's one payment to record for each payout
+  above zero, and once they're recorded, the same season pays nothing. The undecided amount is the
+  events' sum, up to the cover that's left. A statement is refused just when the market is unknown, or
+  the payments exceed the cover or are outside the season.
+- **Weather in a statement.** No two events' evidence has the same storm, or rain from the same day. If
+  covered weather meets a tier, an event or some overlooked weather shows at least that share. Each
+  share that's listed as overlooked is one that covered weather met.
 - **A valid cover is settled.** One is refused only if its market is unknown, its payments exceed
   it, or a payment is outside the season or disagrees with the event about its id or days. No call
   with arguments in the ranges below overflows, panics or runs forever.
@@ -176,11 +236,14 @@ Only tested:
 - Which tier or run of days is shown when two tie, and that a finding with no tier shows the nearest
   that the weather came.
 - That the gap which a track's refusal gives is the earliest.
-- That whole seasons agree with a plain model, which shares no code with the library.
+- Which storm a finding shows when several meet the same tier, or none does.
+- Just which storms and runs are listed as overlooked, with their names, days, measurements and order.
+- That whole seasons and statements agree with plain models, which share no code with the library.
 - All of the Go code, and the generated C between it and Stet. Its tests pass up to 70,000 payments,
   hundreds of fixes, readings and triggers, long names and the largest amounts. They also compare
   whole seasons with a plain ledger, share one event among goroutines, and make slips in each field
-  of the JSON.
+  of the JSON. Goroutines also share a season of 30 storms, 25 events and 100 gauges, to make 10,000
+  statements.
 
 Checked on every call: names and ids are UTF-8, dates exist, dates and times are in the years 0 to
 9999, a run of days doesn't end before it starts, amounts aren't negative, coordinates are within

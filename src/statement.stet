@@ -166,6 +166,7 @@ fn undecided_within(entries: [Entry], left: Amount) -> Amount {
   undecided
 }
 
+// Looks at each trigger's covered days of the whole season, as if they were one event.
 fn all_overlooked(
   terms: Terms,
   season: Season,
