@@ -215,7 +215,8 @@ Proved of the Stet code, from the arguments that reach it to the answer that it 
   total and the cover that's left add up to the cover. There's one payment to record for each payout
   above zero, and once they're recorded, the same season pays nothing. The undecided amount is the
   events' sum, up to the cover that's left. A statement is refused just when the market is unknown, or
-  the payments exceed the cover or are outside the season.
+  the payments exceed the cover or are outside the season, and one event of it just when they disagree
+  with that event about its id or days.
 - **Weather in a statement.** No two events' evidence has the same storm, or rain from the same day. If
   covered weather meets a tier, an event or some overlooked weather shows at least that share. Each
   share that's listed as overlooked is one that covered weather met.
