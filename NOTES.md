@@ -1,17 +1,18 @@
 # Notes
 
 ## Open questions
-- Should a payment list its event's storms? It has only an id and days. So if a storm that spans two
-  events is moved from one that has paid to the other, a later statement pays for it again. For now,
-  README.md makes it the service's duty never to move one.
-- Should a statement's own payouts hold days? Say that an old zero lists one of B's days under A, which
-  hasn't paid yet. For now both pay, since the ticket says "the payments as given", and they share no
-  weather. Once that's recorded, B shows a refusal until the service replaces the zero.
+- May rounding take a member past the cover? Each payout is to be rounded up, but rules 3 and 10 outrank
+  that. For now the last payout is exactly what's left, so it can need small change: with a step of 20,
+  a 100% tier on a cover of 7,500.50 earns 7,520 and pays 7,500.50.
+- May rounding take an event past what it earned? It would if the event's earlier payments aren't a
+  multiple of the step, as when the line is added during a season. For now rule 2 outranks it: with
+  1,500.10 recorded, an event that earns 1,520 pays 19.90, and not 20.
 
 ## Rules that must always hold
 1. A storm that passes close to my market between two recorded positions still counts, in any track
    that's accepted.
-2. One event pays me its highest tier and no more, however often it's settled.
+2. One event pays me its highest tier and no more, however often it's settled. With a `round up` line, a
+   tier is worth its share of my cover, rounded up to a multiple of the step.
 3. My payouts for a season never exceed my cover, to the centavo.
 4. Rain that was measured pays the tier that it reaches, and missing rain is never guessed. It comes
    from the named backup gauge, or the higher tiers are left undecided.
@@ -25,6 +26,8 @@
 11. In a statement, one storm's wind or one day's rain earns for one event at most.
 12. If my covered weather meets a tier, my statement shows at least that share, in an event or as
     overlooked.
+13. Given the same payments, my statement's total is never less with a `round up` line than without it.
+14. Terms without that line pay me my tier's share to the centavo, and round nothing up.
 
 ## Other rules
 - The association declares the events. It gives each an id and a run of days, and the wind and the
@@ -38,7 +41,9 @@
   evidence is the run with the largest total, and lists only real readings.
 - Fixes that follow each other in time may be 24 hours apart at most. A longer gap refuses the whole
   event, even outside its days. The refusal gives both times of the earliest such gap, in UTC.
-- A share of the cover is rounded down to the centavo.
+- A share of the cover is rounded down to the centavo, before any `round up` line is applied.
+- If the multiple that an event earns is past the largest amount, 92,233,720,368,547,758.07, it's shown as
+  that amount, so that the cover is still settled. That changes no payout.
 - A tie goes to the first trigger or tier in the terms, and to the earliest run of days.
 - Fixes and readings may be repeated. Two that disagree about the same second, or the same gauge and
   day, refuse the whole event.
@@ -62,6 +67,7 @@
   that no event names; a blank or repeated id or storm's name; two events that share a day; or a storm
   that's unknown or named twice, even by one event.
 - A storm counts only for the event that names it, on that event's covered days. Tracks are never joined.
+- A payment doesn't list storms, so the service must not move a paid event's storm to another event.
 - A storm trigger shows the storm with the largest share, then the nearest measurement, then the first
   that the event names. It names no storm if none was measured on a covered day.
 - A statement settles its events in date order, each against the payments as given. Its own earlier
