@@ -3,7 +3,7 @@
 part of terms
 
 import ./leg { Coordinate, Speed }
-import ./money { Percent }
+import ./money { Percent, centavo }
 import ./source { Line, Section, TermsError }
 
 const headings = ["season", "market", "storm", "rain"]
@@ -14,11 +14,11 @@ export fn Terms.compile(text: Str) -> Terms fails TermsError {
   // - Cutting the text into sections, lines and words is only tested.
   claim if succeeds { result.is_read_from(source.sections(text, headings)) }
 
-  var season: Days? = none
+  var season: Days? = none, step: Step = centavo
   var markets = Map<Text, Market>(), triggers = Map<Text, Trigger>()
   sections = source.sections(text, headings)
   for at, section in sections {
-    invariant gives_season(headed(sections[..at], "season"), season)
+    invariant gives_season(headed(sections[..at], "season"), season, step)
     invariant gives_markets(headed(sections[..at], "market"), markets)
     invariant gives_triggers(trigger_sections(sections[..at]), triggers.values())
 
@@ -27,6 +27,7 @@ export fn Terms.compile(text: Str) -> Terms fails TermsError {
       "season" => {
         if season is not none { fail heading.error("the terms already have a season") }
         season = read_season(section)
+        if section.optional("round") is some(line) { step = read_step(line) }
       }
       "market" => {
         name = heading.name_after(1)
@@ -48,7 +49,7 @@ export fn Terms.compile(text: Str) -> Terms fails TermsError {
   days = season else fail missing("season")
   if markets.is_empty() { fail missing("market") }
   if triggers.is_empty() { fail missing("trigger") }
-  Terms { season: days, markets, triggers: triggers.values() }
+  Terms { season: days, step, markets, triggers: triggers.values() }
 }
 
 fn missing(what: Str) -> TermsError {
@@ -63,8 +64,20 @@ fn read_season(section: Section) -> Days {
   first = line.date(from)
   last = line.date(to)
   if last < first { fail line.error("the season ends before it starts") }
-  if section.details.first() is some(stray) { fail stray.error("expected a market or a trigger") }
+  if section.details.first_where(detail => detail.keyword() != "round") is some(stray) {
+    fail stray.error("expected a market or a trigger")
+  }
+
   Days { first, last }
+}
+
+fn read_step(line: Line) -> Step {
+  claim if succeeds { is_step(line, result) }
+
+  [_, "up", "to", word, "peso" | "pesos"] =
+    line.words else fail line.expected("round up to 20 pesos")
+  if word.to_int() is some(pesos) and 1 <= pesos <= 1000 { return Step(pesos) }
+  fail line.error("the step has to be a whole number of pesos from 1 to 1000")
 }
 
 fn read_market(section: Section) -> Market {

@@ -3,6 +3,10 @@
 pub type Pesos = Decimal(2)
 pub type Amount = Pesos where it >= 0
 
+// What an event earns is rounded up to a multiple of this. A step of one centavo changes nothing.
+pub type Step = Pesos where 0 < it <= 1000
+pub const centavo: Step = 0.01
+
 pub type Percent = Decimal(2)
 pub type Share = Percent where 0 <= it <= 100
 

@@ -30,6 +30,11 @@ pub fn readings(gauge: Str, first: Int, amounts: [Rainfall?]) -> List<Reading> {
 
 pub const leyte_terms: Str = embed "../examples/leyte.terms"
 
+// The example, with this put in under the season, as line 3.
+pub fn leyte_with(line: Str) -> Text {
+  leyte_terms.replace("2027-12-31\n", "2027-12-31\n  {line}\n")
+}
+
 // A storm that passes 30 km north of Tacloban at noon, which meets the 60% tier there.
 pub fn passes(name: Str, day: Int) -> NamedTrack {
   NamedTrack { name, fixes: [fix_at(day, 6, 868, 1274, 150), fix_at(day, 18, 568, 1274, 130)] }

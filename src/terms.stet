@@ -4,12 +4,13 @@ part compiler, wording
 
 import ./calendar { Days }
 import ./leg { Kilometers, Point, Wind }
-import ./money { Share }
+import ./money { Share, Step }
 import ./rain { Gauges, Millimeters }
 
 // Every trigger applies to every market.
 pub type Terms {
   pub readonly season: Days,
+  pub readonly step: Step,
   pub readonly markets: Map<Text, Market>,
   pub readonly triggers: List<Trigger>,
 }

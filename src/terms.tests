@@ -1,8 +1,8 @@
-import ./samples { leyte_terms }
+import ./samples { leyte_terms, leyte_with }
 
 test "the example compiles to what it says" {
   terms = Terms.compile(leyte_terms)
-  expect "{terms.season}" == "2027-06-01 to 2027-12-31"
+  expect "{terms.season}" == "2027-06-01 to 2027-12-31" and terms.step == 0.01
   expect terms.markets.keys() == ["Tacloban", "Ormoc", "Maasin"]
   expect terms.markets.get("Ormoc")?.place == Point { east: 675.5, north: 1217 }
   expect terms.markets.get("Ormoc")?.gauges == Gauges { main: "Ormoc Port", backup: "Kananga" }
@@ -53,6 +53,42 @@ test "terms need one season, a market and a trigger" {
   expect slip("12-31", "05-31") == "2: the season ends before it starts"
   expect slip("12-31", "11-31") == "2: `2027-11-31` isn't a date like 2027-06-01"
   expect slip("market Tacloban", "markt Tacloban") == "4: expected a market or a trigger"
+}
+
+test "a step may be any whole number of pesos from 1 to 1000" {
+  unit = each("peso", "pesos")
+  for pesos in 1..=1000 {
+    expect Terms.compile(leyte_with("round up to {pesos} {unit}")).step.units == 100 * pesos
+  }
+}
+
+test "any other step is refused" {
+  step = each("0", "-20", "1001", "0.25", "20.00", "20.", "1,000", "1e2", "99999999999999999999")
+  expect problem(leyte_with("round up to {step} pesos"))
+    == "3: the step has to be a whole number of pesos from 1 to 1000"
+}
+
+test "any other wording of the step is refused" {
+  rest = each(
+    "up to 20",
+    "down to 20 pesos",
+    "up 20 pesos",
+    "up to 20 centavos",
+    "up to 20 pesos each",
+    "",
+  )
+  expect problem(leyte_with("round {rest}")) == "3: expected a line like `round up to 20 pesos`"
+}
+
+test "the step is given once, under the season" {
+  line = "round up to 20 pesos"
+  expect problem(leyte_with("{line}\n{line}"))
+    == "4: season 2027-06-01 to 2027-12-31 already has a `round` line"
+  expect problem(leyte_with("{line}\nwait 7 days")) == "4: expected a market or a trigger"
+  expect problem("{line}\n{leyte_terms}").starts_with("1: found `round`, but expected")
+  expect slip("Palo", "Palo\n{line}").starts_with("8: found `round`, but expected")
+  expect slip("7 days", "7 days\n{line}").starts_with("20: found `round`, but expected")
+  expect slip("450 mm", "450 mm\n{line}").starts_with("30: found `round`, but expected")
 }
 
 test "slips in a market are refused" {

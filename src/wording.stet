@@ -5,15 +5,15 @@ part of terms
 import time { Date }
 
 spec fn Terms.is_read_from(self, sections: [Section]) -> Bool {
-  gives_season(headed(sections, "season"), @season)
+  gives_season(headed(sections, "season"), @season, @step)
     and gives_markets(headed(sections, "market"), @markets)
     and gives_triggers(trigger_sections(sections), @triggers)
 }
 
-spec fn gives_season(sections: [Section], season: Days?) -> Bool {
+spec fn gives_season(sections: [Section], season: Days?, step: Step) -> Bool {
   match season {
-    some(days) => sections is [only] and is_season(only, days)
-    none => sections.is_empty()
+    some(days) => sections is [only] and is_season(only, days) and gives_step(only, step)
+    none => sections.is_empty() and step == 0.01
   }
 }
 
@@ -39,10 +39,21 @@ spec fn trigger_sections(sections: [Section]) -> [Section] {
 spec fn is_season(section: Section, season: Days) -> Bool {
   opaque
 
-  section.details.is_empty()
+  section.has_only(["round"])
     and section.heading.words is [_, first, "to", last]
     and Date.parse(first) == season.first
     and Date.parse(last) == season.last
+}
+
+spec fn gives_step(section: Section, step: Step) -> Bool {
+  lines = section.lines("round")
+  if lines is [only] { is_step(only, step) } else { lines.is_empty() and step == 0.01 }
+}
+
+spec fn is_step(line: Line, step: Step) -> Bool {
+  line.words is [_, "up", "to", digits, "peso" | "pesos"]
+    and digits.to_int() is some(pesos)
+    and step.units == 100 * pesos
 }
 
 spec fn Market.is_read_from(self, section: Section) -> Bool {

@@ -6,6 +6,7 @@ import /src/terms { Terms }
 
 const text = """
   season 2027-06-01 to 2027-12-31
+  round up to 20 pesos
   market San Jose
   at 1 km east 2 km north
   gauge Pier #2
@@ -32,7 +33,7 @@ fn meaning(written: Str) -> Text? {
     "{trigger.name} {trigger.waiting_days} {length} {tiers}"
   })
 
-  "{terms.season} {terms.markets} {triggers}"
+  "{terms.season} {terms.step} {terms.markets} {triggers}"
 }
 
 // What an editor may show for a character that has no shape of its own.
