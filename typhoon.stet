@@ -138,7 +138,7 @@ export fn settle(terms: Terms, event: Event, cover: Cover) -> Settlement fails C
 
   share = highest_share(findings)
   possible_share = findings.map(found => found.outcome.possible_share).max() else 0
-  payout = account.due(share)
+  payout = account.due(share, terms.step)
   prove share <= possible_share
   prove possible_share == share or may_yet_qualify(terms, event, cover, possible_share)
   prove every open: Share {
@@ -146,7 +146,7 @@ export fn settle(terms: Terms, event: Event, cover: Cover) -> Settlement fails C
   }
 
   prove payout.units == owed(cover, event, share)
-  prove account.due(possible_share).units == owed(cover, event, possible_share)
+  prove account.due(possible_share, terms.step).units == owed(cover, event, possible_share)
   prove every lower: Share {
     if lower <= possible_share { worth(cover, lower) <= worth(cover, possible_share) }
   } by {
@@ -155,8 +155,8 @@ export fn settle(terms: Terms, event: Event, cover: Cover) -> Settlement fails C
 
   Settlement {
     payout,
-    earned: account.earned(share),
-    undecided: account.due(possible_share) - payout,
+    earned: account.earned(share, terms.step),
+    undecided: account.due(possible_share, terms.step) - payout,
     cover_left: account.cover - account.paid_in_season - payout,
     deciding: findings.find_where(found => found.outcome.tier?.share == share),
     findings,

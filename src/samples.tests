@@ -28,6 +28,13 @@ pub fn readings(gauge: Str, first: Int, amounts: [Rainfall?]) -> List<Reading> {
   all
 }
 
+// The main gauge's readings for November, which is dry apart from these days.
+pub fn wet_from(first: Int, amounts: [Rainfall?]) -> List<Reading> {
+  var month = List<Rainfall?>.filled(30, 0)
+  for i, amount in amounts { month[first - 1 + i] = amount }
+  readings("Tacloban Airport", 1, month)
+}
+
 pub const leyte_terms: Str = embed "../examples/leyte.terms"
 
 // The example, with this put in under the season, as line 3.

@@ -4,8 +4,8 @@ import time { Date }
 import /src/cover { Cover, CoverError, Payment }
 import /src/leg { Kilometers }
 import /src/money { Amount }
-import /src/rain { Rainfall, Reading }
-import /src/samples { declared, fix_at, leyte_terms, november_days, passes, readings }
+import /src/rain { Reading }
+import /src/samples { declared, fix_at, leyte_terms, november_days, passes, readings, wet_from }
 import /src/season { NamedTrack, Season }
 import /src/terms { Terms }
 import /typhoon { Settlement, Statement }
@@ -23,13 +23,6 @@ fn member(payments: [Payment] = []) -> Cover {
 
 fn paid(event: Str, first: Int, last: Int, amount: Amount) -> Payment {
   Payment { event, days: november_days(first, last), amount }
-}
-
-// The main gauge's readings for November, which is dry apart from these days.
-fn wet_from(first: Int, amounts: [Rainfall?]) -> List<Reading> {
-  var month = List<Rainfall?>.filled(30, 0)
-  for i, amount in amounts { month[first - 1 + i] = amount }
-  readings("Tacloban Airport", 1, month)
 }
 
 fn dry() -> List<Reading> { wet_from(1, []) }
