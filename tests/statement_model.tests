@@ -34,6 +34,10 @@ const text = """
 
 const plaza = Terms.compile(text) catch e { panic("{e.message}") }
 
+fn rounding_plaza(pesos: Int) -> Terms {
+  Terms.compile(text.replace("market", "round up to {pesos} pesos\nmarket"))
+}
+
 type Span { first: Int, last: Int }
 
 fn Span.days(self) -> List<Int> { List.filled_by(@last - @first + 1, i => @first + i) }
@@ -52,6 +56,7 @@ type World {
   paid: List<Paid> = [],
   amount: Int,
   joined: Int,
+  step: Int = 1,
 }
 
 fn World.draw(edit rng: random.Rng) -> World {
@@ -211,6 +216,10 @@ fn World.overlooked_wind(self) -> List<Text> {
     .map(gale => "Wind {gale.percent()}%: {gale.name}, {gale.km}")
 }
 
+fn World.rounded(self, centavos: Int) -> Int { (centavos + @step - 1) / @step * @step }
+
+fn World.worth(self, percent: Int) -> Int { @rounded(@amount * percent / 100) }
+
 fn World.lines(self) -> List<Text> {
   var lines = List<Text>(), payments = List<Text>()
   var left = @amount - @paid.sum(paid => paid.centavos), total = 0, undecided = 0
@@ -221,9 +230,9 @@ fn World.lines(self) -> List<Text> {
     }
 
     before = @paid.filter(paid => paid.id == plan.id).sum(paid => paid.centavos)
-    earned = @amount * @met(plan) / 100
+    earned = @worth(@met(plan))
     due = (earned - before).clamp(0, left)
-    open = (@amount * @possible(plan) / 100 - before).clamp(0, left) - due
+    open = (@worth(@possible(plan)) - before).clamp(0, left) - due
     left -= due
     total += due
     undecided += open
@@ -279,5 +288,29 @@ test "a statement says what the model does, and pays nothing once it's recorded"
     expect statement.lines() == world.lines()
     cover.payments += statement.payments
     expect Statement(plaza, season, cover).total == 0
+  }
+}
+
+test "a rounded statement says what the model does, and is between the plain one and the cover" (
+  seed: u64,
+) {
+  var rng = random.new(seed)
+  for _ in 0..10 {
+    pesos = 1 + rng.below(if rng.below(4) == 0 { 1000 } else { 50 })
+    world = World { ..World.draw(edit rng), step: 100 * pesos }
+    terms = rounding_plaza(pesos)
+    season = world.season(edit rng)
+    var cover = world.cover()
+    if world.is_wholly_refused() {
+      expect Statement(terms, season, cover) fails CoverError { .. }
+      continue
+    }
+
+    statement = Statement(terms, season, cover)
+    expect statement.lines() == world.lines()
+    expect statement.total >= Statement(plaza, season, cover).total
+    cover.payments += statement.payments
+    expect cover.payments.sum(payment => payment.amount.units) <= world.amount
+    expect Statement(terms, season, cover).total == 0
   }
 }
