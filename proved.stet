@@ -69,7 +69,7 @@ pub fn pay_versions(terms: Terms, events: [Event], edit cover: Cover, one: Event
     }
   }
 
-  claim if is_highest { cover.paid_for(one) <= worth(old cover, highest) }
+  claim if is_highest { cover.paid_for(one) <= worth(terms, old cover, highest) }
 
   for event in events {
     _ = pay(terms, event, edit cover) catch _ { continue }

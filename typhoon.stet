@@ -13,7 +13,7 @@ must be proved
 import ./src/cover { Cover, CoverError }
 import ./src/event { Event }
 import ./src/finding { Finding, awaits, covered_days, decide, earns }
-import ./src/money { Amount, Share }
+import ./src/money { Amount, Share, rounded_up }
 import ./src/terms { Market, Terms }
 
 pub data Settlement {
@@ -41,12 +41,14 @@ pub spec fn may_yet_qualify(terms: Terms, event: Event, cover: Cover, share: Sha
   }
 }
 
-// A share of the cover, in centavos.
-pub spec fn worth(cover: Cover, share: Share) -> Int { cover.amount.units * share.units / 10_000 }
+// A share of the cover, in centavos, rounded up to the terms' step.
+pub spec fn worth(terms: Terms, cover: Cover, share: Share) -> Int {
+  rounded_up(cover.amount.units * share.units / 10_000, terms.step)
+}
 
 // What would be sent now if the event earned this share, in centavos.
-pub spec fn owed(cover: Cover, event: Event, share: Share) -> Int {
-  min(max(worth(cover, share) - cover.paid_for(event), 0), cover.amount.units - cover.paid())
+pub spec fn owed(terms: Terms, cover: Cover, event: Event, share: Share) -> Int {
+  min(max(worth(terms, cover, share) - cover.paid_for(event), 0), cover.amount.units - cover.paid())
 }
 
 export fn settle(terms: Terms, event: Event, cover: Cover) -> Settlement fails CoverError {
@@ -78,7 +80,7 @@ export fn settle(terms: Terms, event: Event, cover: Cover) -> Settlement fails C
   // What it earned is its highest tier, and the deciding finding has the evidence for that.
   claim if succeeds {
     every share: Share {
-      if qualifies(terms, event, cover, share) { result.earned.units >= worth(cover, share) }
+      if qualifies(terms, event, cover, share) { result.earned.units >= worth(terms, cover, share) }
     }
   }
 
@@ -86,7 +88,7 @@ export fn settle(terms: Terms, event: Event, cover: Cover) -> Settlement fails C
     if result.deciding is some(at) {
       outcome = result.findings[at].outcome
       qualifies(terms, event, cover, outcome.share())
-        and result.earned.units == worth(cover, outcome.share())
+        and result.earned.units == worth(terms, cover, outcome.share())
         and outcome.has_evidence(terms.triggers[at].peril)
     } else {
       result.earned == 0
@@ -108,7 +110,7 @@ export fn settle(terms: Terms, event: Event, cover: Cover) -> Settlement fails C
   claim if succeeds {
     every share: Share {
       if may_yet_qualify(terms, event, cover, share) {
-        result.payout.units + result.undecided.units >= owed(cover, event, share)
+        result.payout.units + result.undecided.units >= owed(terms, cover, event, share)
       }
     }
   }
@@ -116,7 +118,7 @@ export fn settle(terms: Terms, event: Event, cover: Cover) -> Settlement fails C
   claim if succeeds and result.undecided > 0 {
     any share: Share {
       may_yet_qualify(terms, event, cover, share)
-        and result.payout.units + result.undecided.units == owed(cover, event, share)
+        and result.payout.units + result.undecided.units == owed(terms, cover, event, share)
     }
   }
 
@@ -145,12 +147,20 @@ export fn settle(terms: Terms, event: Event, cover: Cover) -> Settlement fails C
     if may_yet_qualify(terms, event, cover, open) { open <= possible_share }
   }
 
-  prove payout.units == owed(cover, event, share)
-  prove account.due(possible_share, terms.step).units == owed(cover, event, possible_share)
+  prove payout.units == owed(terms, cover, event, share)
+  prove account.due(possible_share, terms.step).units == owed(terms, cover, event, possible_share)
   prove every lower: Share {
-    if lower <= possible_share { worth(cover, lower) <= worth(cover, possible_share) }
+    if lower <= possible_share {
+      worth(terms, cover, lower) <= worth(terms, cover, possible_share)
+    }
   } by {
-    worth_grows(cover, lower, possible_share)
+    worth_grows(terms, cover, lower, possible_share)
+  }
+
+  prove every lower: Share {
+    if lower <= share { worth(terms, cover, lower) <= worth(terms, cover, share) }
+  } by {
+    worth_grows(terms, cover, lower, share)
   }
 
   Settlement {
@@ -172,6 +182,6 @@ fn market_of(terms: Terms, cover: Cover) -> read Market fails CoverError {
     else fail CoverError { message: "the terms have no market called {cover.market}" }
 }
 
-proof fn worth_grows(cover: Cover, lower: Share, higher: Share) {
-  claim if lower <= higher { worth(cover, lower) <= worth(cover, higher) }
+proof fn worth_grows(terms: Terms, cover: Cover, lower: Share, higher: Share) {
+  claim if lower <= higher { worth(terms, cover, lower) <= worth(terms, cover, higher) }
 }

@@ -25,7 +25,7 @@ pub proof fn late_readings_add_at_most_undecided(
     if second.deciding is some(at) {
       share = second.findings[at].outcome.share()
       completing_keeps_share(terms, early, late, cover, share)
-      prove second.payout.units == owed(cover, early, share)
+      prove second.payout.units == owed(terms, cover, early, share)
     }
   }
 }

@@ -32,7 +32,7 @@ pub proof fn a_pass_between_fixes_counts(
 
   claim if Event(id, days, fixes, readings) returns event
       and settle(terms, event, cover) returns settlement {
-    settlement.earned.units >= worth(cover, tier.clause.share)
+    settlement.earned.units >= worth(terms, cover, tier.clause.share)
   }
 
   prove covered_days(trigger, terms.season, cover.starts, days) is some(span)
@@ -102,7 +102,7 @@ pub proof fn measured_rain_counts(
 
   claim if Event(id, days, fixes, readings) returns event
       and settle(terms, event, cover) returns settlement {
-    settlement.earned.units >= worth(cover, tier.clause.share)
+    settlement.earned.units >= worth(terms, cover, tier.clause.share)
   }
 
   prove covered_days(trigger, terms.season, cover.starts, days) is some(span)

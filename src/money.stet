@@ -27,9 +27,16 @@ pub fn Account.earned(self, share: Share, step: Step) -> Amount {
   round_up(@share_of_cover(share), step)
 }
 
+// The least multiple of the step that's this many centavos or more, up to the largest amount.
+pub spec fn rounded_up(centavos: Int, step: Step) -> Int {
+  min(centavos.ceil_div(step.units) * step.units, Int.max_value())
+}
+
 // A multiple that's too large to hold becomes the largest amount, so that every cover is settled.
 // That's still the whole cover or more, so it changes no payout.
 fn round_up(amount: Amount, step: Step) -> Amount {
+  claim result.units == rounded_up(amount.units, step)
+
   past_multiple = Pesos.units(amount.units % step.units)
   if past_multiple == 0 { return amount }
   amount.checked_add(step - past_multiple) else Pesos.units(Int.max_value())
