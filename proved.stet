@@ -1,6 +1,6 @@
 // Rules that span several calls of the library. This file is only here for its proofs.
 
-part proofs/late, proofs/records, proofs/statements
+part proofs/late, proofs/records, proofs/rounding, proofs/statements
 
 import time { Date }
 import ./src/calendar { Days, local_day }
