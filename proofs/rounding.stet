@@ -60,10 +60,6 @@ proof fn rounding_leaves_less(
     at = count - 1
     rounding_leaves_less(plain, rounding, events, cover, exact, rounded, at)
     rounding_never_lowers_payout(plain, rounding, events[at], cover)
-    prove left_after(cover, exact[..count])
-      == left_after(cover, exact[..at]) - exact[at].payout().units
-    prove left_after(cover, rounded[..count])
-      == left_after(cover, rounded[..at]) - rounded[at].payout().units
   }
 }
 
@@ -83,7 +79,6 @@ pub proof fn rounding_never_lowers_payout(
   }
 
   if settle(plain, event, cover) returns exact and settle(rounding, event, cover) returns rounded {
-    prove rounded.findings == exact.findings
     prove every share: Share {
       qualifies(plain, event, cover, share) == qualifies(rounding, event, cover, share)
     }
@@ -95,8 +90,6 @@ pub proof fn rounding_never_lowers_payout(
     if rounded.deciding is some(at) {
       step_adds_little(plain, rounding, cover, rounded.findings[at].outcome.share())
     }
-
-    prove exact.earned.units <= rounded.earned.units < exact.earned.units + rounding.step.units
   }
 }
 
