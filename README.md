@@ -42,6 +42,7 @@ go run ./cmd/payout -season ../examples/leyte.terms ../examples/season.json ../e
 
 ```text
 season 2027-06-01 to 2027-12-31
+  round up to 20 pesos                # optional
 
 market Tacloban
   at 718 km east 1244 km north        # on the same flat map as the storm tracks
@@ -75,6 +76,22 @@ after it, as in `Pier #2`.
   undecided while a covered day is missing and a higher tier is open.
 - **A wait** counts from the start of the member's cover. With `wait 7 days`, a cover that starts on
   the 1st counts weather from the 8th. Days run from midnight to midnight in Philippine time.
+
+### Round up for a cash counter
+
+One `round up` line may go under the season. Its step is a whole number from 1 to 1000, with no decimal
+point, followed by `peso` or `pesos`. What an event earns is worked out to the centavo, and then rounded
+up to a multiple of the step, so with 20, a share of 1,500.10 earns and pays 1,520. Zero stays zero, and a
+multiple stays as it is. What's undecided, the cover that's left and a statement's amounts follow from that.
+
+Each payout is a multiple of the step too, except in two cases. **Pay those exactly as they're shown.**
+
+- **The cover runs out.** The last payout is just what's left. A 100% tier on a cover of 7,500.50 earns
+  7,520 and pays 7,500.50.
+- **The event's earlier payments aren't a multiple,** as when the line is added during a season. It's
+  brought up to what it earns, and no further: with 1,500.10 recorded, one that earns 1,520 pays 19.90.
+
+Neither happens if the cover and all of its payments are multiples of the step.
 
 ## Call it from Go
 
@@ -178,8 +195,8 @@ keeps these duties:
 
 Proved of the Stet code, from the arguments that reach it to the answer that it returns:
 
-- **Terms.** Compiled terms have the season, markets, triggers and tiers that their lines give, with
-  exactly the numbers, dates and names that are written there. No line is passed over: terms with
+- **Terms.** Compiled terms have the season, step, markets, triggers and tiers that their lines give,
+  with exactly the numbers, dates and names that are written there. No line is passed over: terms with
   one that isn't understood are refused.
 - **Events.** An event has exactly the id, days, fixes and readings that it was given. It's refused
   just when its id is blank, two fixes or two readings disagree, or a fix is more than 24 hours
@@ -200,6 +217,12 @@ Proved of the Stet code, from the arguments that reach it to the answer that it 
   up to that amount and no further, unless the cover runs out first. Once it's recorded, settling
   the same event again pays nothing. However often an event is corrected, it's paid no more in all
   than the highest tier that any version of it met.
+- **Rounding.** A tier is worth its share of the cover, rounded down to the centavo, and then up to a
+  multiple of the step, or to the largest amount if that multiple is too large to hold. With no `round up`
+  line, nothing is rounded up. Given the same payments, a statement's total is never less with the line
+  than without it. For an event that's settled alone, the line changes no finding, never lowers the payout,
+  and adds less than one step to it. That payout is a multiple of the step, unless it ends the cover or the
+  event's earlier payments don't add up to a multiple.
 - **Shared days.** A cover is refused if one of the event's days is listed, even with a zero, under
   another id that has a payment above zero. A zero gets a cover refused in no other way.
 - **The cover.** The season's payments, the payout and the cover that's left add up to the cover, to

@@ -30,7 +30,7 @@ type Payment struct {
 // A Settlement is what an event pays a member, and why.
 type Settlement struct {
 	Payout    Money     // What to send now.
-	Earned    Money     // What the highest tier is worth, before earlier payments are counted.
+	Earned    Money     // What the highest tier is worth, with any rounding, before payments and the cover limit it.
 	Undecided Money     // The most that missing rainfall could add to the payout.
 	CoverLeft Money     // What is left once the payout has been sent.
 	Findings  []Finding // One for each trigger, in the order of the terms.
