@@ -193,11 +193,12 @@ keeps these duties:
 
 ## What's proved, and what's tested
 
-Proved of the Stet code, from the arguments that reach it to the answer that it returns:
+Proved of the Stet code, from the arguments that reach it to the answer that it returns. A rule about
+a payout is for an event that's settled alone, unless it mentions a statement.
 
 - **Terms.** Compiled terms have the season, step, markets, triggers and tiers that their lines give,
-  with exactly the numbers, dates and names that are written there. No line is passed over: terms with
-  one that isn't understood are refused.
+  with exactly the numbers, dates and names that are written there. A line that isn't understood gets
+  the terms refused. Finding those lines in the text is only tested.
 - **Events.** An event has exactly the id, days, fixes and readings that it was given. It's refused
   just when its id is blank, two fixes or two readings disagree, or a fix is more than 24 hours
   before the next.
@@ -216,19 +217,21 @@ Proved of the Stet code, from the arguments that reach it to the answer that it 
   measurement from the given records that meets that tier. The payout brings that event's payments
   up to that amount and no further, unless the cover runs out first. Once it's recorded, settling
   the same event again pays nothing. However often an event is corrected, it's paid no more in all
-  than the highest tier that any version of it met.
+  than the highest tier that any version of it met, if the terms and the cover stay the same.
 - **Rounding.** A tier is worth its share of the cover, rounded down to the centavo, and then up to a
   multiple of the step, or to the largest amount if that multiple is too large to hold. With no `round up`
-  line, nothing is rounded up. Given the same payments, a statement's total is never less with the line
-  than without it. For an event that's settled alone, the line changes no finding, never lowers the payout,
-  and adds less than one step to it. That payout is a multiple of the step, unless it ends the cover or the
+  line, nothing is rounded up. A payout is a multiple of the step, unless it uses up the cover or the
   event's earlier payments don't add up to a multiple.
-- **Shared days.** A cover is refused if one of the event's days is listed, even with a zero, under
-  another id that has a payment above zero. A zero gets a cover refused in no other way.
+- **Adding a `round up` line.** Given the same payments, it never lowers a payout or a statement's total.
+  It adds less than one step to a payout, and changes no tier or evidence. That's proved where the tiers
+  keep their line numbers, as when it replaces a blank line, and only tested where it moves them down.
+- **Shared days.** An event is refused for a member if their payments list one of its days under another
+  event that has paid them. A payment of zero counts for listing those days, and causes no other refusal.
 - **The cover.** The season's payments, the payout and the cover that's left add up to the cover, to
   the centavo.
 - **`Undecided`** is exactly what the top tier of the rain triggers with a missing day would add to
-  the payout. Readings that only fill missing days never lower the payout, or add more than that.
+  the payout. Late readings for days that both gauges lacked never lower the payout, or add more than
+  that. In a statement, they can leave less of the cover for a later event.
 - **Seasons.** A season has exactly the storms, readings and events that it was given, with the events
   in date order, and each with just the storms that it names. It's refused just when a track or the
   readings would refuse an event, an id or a storm's name is blank or repeated, two events share a day,
@@ -237,19 +240,21 @@ Proved of the Stet code, from the arguments that reach it to the answer that it 
   Its payout and undecided amount are cut only to fit what earlier payouts left. The given payments, the
   total and the cover that's left add up to the cover. There's one payment to record for each payout
   above zero, and once they're recorded, the same season pays nothing. The undecided amount is the
-  events' sum, up to the cover that's left. A statement is refused just when the market is unknown, or
-  the payments exceed the cover or are outside the season, and one event of it just when they disagree
-  with that event about its id or days.
-- **Weather in a statement.** No two events' evidence has the same storm, or rain from the same day. If
-  covered weather meets a tier, an event or some overlooked weather shows at least that share. Each
-  share that's listed as overlooked is one that covered weather met.
+  events' sum, up to the cover that's left.
+- **A statement's refusals.** It's refused just when the market is unknown, or the payments exceed the
+  cover or are outside the season. One of its events is refused just when the payments disagree with
+  that event about its id or days.
+- **Weather in a statement.** Within one statement, no two events' evidence has a storm of the same name,
+  or rain from the same day. If covered weather meets a tier, an event or some overlooked weather shows
+  at least that share. Each share that's listed as overlooked is one that covered weather met.
 - **A valid cover is settled.** One is refused only if its market is unknown, its payments exceed
-  it, or a payment is outside the season or disagrees with the event about its id or days. No call
-  with arguments in the ranges below overflows, panics or runs forever.
+  it, or a payment is outside the season or disagrees with the event about its id or days.
+- **The Stet code never overflows, panics or runs forever,** with arguments in the ranges below. That
+  leaves out the Go package around it, which has a known crash: see REVIEWS.md.
 
 The proofs stop there. They take Stet's own library as given, and don't limit a call's time or
-memory. They can't know whether the service has passed every payment. Their claims are beside the
-code, and those about several calls are in proved.stet and proofs/.
+memory. They can't know whether the service has recorded and passed every payment. Their claims are
+beside the code, and those about several calls are in proved.stet and proofs/.
 
 Only tested:
 
