@@ -125,3 +125,58 @@ Each rule was read against its claims. These sentences said more than is proved,
 - "No line is passed over" rests on cutting the text into lines, which is only tested.
 - The limit on a corrected event supposes that each payout is recorded, under the same terms and cover.
 - "No call panics" is about the Stet code, and not about a call from Go (see the bug).
+
+## 8 January 2027, second review, at 536d7de
+
+No new bug was found. **The crash above is still there:** its caller died in 3 runs of 3.
+
+### What was tried
+
+All of it went through Go and `stet release`'s library, with callers that aren't committed.
+
+- The evidence, since the first review modeled only the amounts. 32,000 seasons had random terms, up to
+  three markets, a leap day, many ties, and shuffled and repeated fixes in mixed time zones. A new model
+  agreed on all 900,000 findings and 177,000 overlooked items: status, days, tier, storm, distance,
+  readings, missing days, order and the deciding finding. The names and records that were passed in
+  were overwritten before each statement, and that changed nothing.
+- Other ways to reach the crash, in about 50 runs of 10 to 20 seconds: a shared event or season with up to
+  64 goroutines, a shared season that's replaced while in use, a new goroutine for each call, and
+  `GOGC=5`. None died, which doesn't show that they're safe. The Go tests pass with `-race`.
+- Memory, over 70,000 to 300,000 calls of each kind. Settlements, statements and refusals leak nothing.
+- Size. With 730,000 readings and 240,000 fixes, `NewSeason` takes 0.4 s, `ParseSeason` 12 s for the 73 MB,
+  and a statement 0.07 s. Terms with 20,000 markets compile in 0.02 s.
+- Events that are renamed, merged or split after they've paid, faulty feeds, lines of the terms that run
+  together or are commented out, the largest waits and distances, and slips in the members' file.
+
+### For the owner to decide
+
+These follow the twelve above, and aren't counted as bugs. They were seen with the sample terms and a
+Tacloban cover of 10,000, unless the sample members are named.
+
+13. **One bad position can pay the whole cover.** A storm of 190 km/h stays over 1,400 km away, but one
+    fix is at 0 east, 0 north, as a feed might write "unknown". The line to it crosses Tacloban and pays
+    10,000. Nothing limits a storm's speed, here about 480 km/h.
+14. **A faulty gauge is believed.** A day of 999 mm pays 7,500, though 9999 is refused. A main gauge
+    that's stuck at 0 pays nothing while its backup has 600 mm, and nothing is undecided or overlooked.
+    And one -999, from a gauge that the terms don't name, refuses the whole season.
+15. **A line that runs into a name is taken as part of it.** `storm trigger Typhoon wait 7 days` compiles
+    with no wait, and pays the sample's Dodong 6,000 during his waiting period, and not 0. Each of
+    `gauge Tacloban Airport backup Palo`, `gauge Tacloban Airport // main` and `gauge "Tacloban Airport"`
+    compiles too, and matches no reading. With the last two, the backup decides unnoticed, as in 1. It also
+    does for `gauge Pier # 2`, which is `Pier`, and for a `Parañaque` whose ñ is encoded another way than the feed's.
+16. **A track that stops early is "not met".** With only Amihan's first fix from the ticket's case 5, the
+    payout is 0 and not 6,000. Nothing is undecided, so it looks as final as a miss.
+17. **Rain whose date is corrected can pay twice.** A, 5 to 7 November, is paid 2,000 for 210 mm on the
+    6th. The reading is moved to the 8th, and B, 8 to 10, is paid 2,000 for it. A then earns 0, but
+    nothing in the statement points out that it was overpaid.
+18. **Two paid events can't be merged.** A and B have each paid 2,000, and are redrawn as one, whose
+    corrected rain meets 75%. It's refused, so the other 3,500 isn't paid. The rain is shown as overlooked.
+19. **cmd/payout can leave out money and still exit with 0.** If the `}, {` between Luz and Ben is lost
+    from examples/members.json, leaving a comma, Luz vanishes and the total falls from 11,875.13 to
+    3,875.13. Repeated keys are refused in a cover, but not in a member. With `-season`, a refused event
+    also leaves the status at 0, and shows only in that member's statement.
+20. **Terms and events that are made for each member pile up,** since they're only freed when Go next
+    collects, and it doesn't see their size. Beside a Go heap of 100 MB, 160,000 calls of `Compile` held
+    1.4 GB. README.md says to make them once, but its `settle` example makes both on every call.
+21. **A service that uses `go mod vendor` doesn't build,** because lib/typhoon.h isn't copied. It builds
+    with `replace` alone, as README.md describes.
