@@ -45,3 +45,37 @@ func TestGoroutinesEachMakeSeasonsAndStatements(t *testing.T) {
 		}
 	})
 }
+
+// Each goroutine draws its calls, so that each kind follows every other on a thread, and finds what
+// that one left in memory. Every answer has to be the one that the call gives when it's made alone.
+func TestAnyMixOfCallsGivesTheSameAnswers(t *testing.T) {
+	terms, text, event, season := leyte(), leyteText(), amihan(amihanRain), must(NewSeason(busySeason()))
+	answer := func(value any, err error) any { return [2]any{value, err} }
+	refusal := func(_ any, err error) any { return err }
+	calls := []func() any{
+		func() any { return refusal(Compile(text + "pay")) },
+		func() any { return refusal(NewEvent("", amihanDays, amihanTrack, amihanRain)) },
+		func() any { return refusal(NewSeason(nil, amihanRain, []DeclaredEvent{declared("A", 1, 2, "Amihan")})) },
+		func() any { return refusal(NewSeason(nil, []Reading{{}}, nil)) },
+	}
+	waiting := Cover{Market: "Maasin", Amount: Peso, Starts: november(30)}
+	for _, cover := range []Cover{founder(), founder(Payment{"Old", amihanDays, Peso}), waiting, {}} {
+		calls = append(calls,
+			func() any { return answer(terms.Settle(event, cover)) },
+			func() any { return answer(terms.Settle(amihan(nil), cover)) },
+			func() any { return answer(terms.Statement(season, cover)) },
+			func() any { return answer(terms.Statement(must(NewSeason(nil, amihanRain, nil)), cover)) },
+			func() any { return answer(must(Compile(text)).Statement(must(NewSeason(busySeason())), cover)) },
+		)
+	}
+	alone := convert(calls, func(call func() any) any { return call() })
+
+	defer debug.SetGCPercent(debug.SetGCPercent(10))
+	together(16, func(n int) {
+		random := rand.New(rand.NewPCG(uint64(n), 0))
+		for range 3000 {
+			which := random.IntN(len(calls))
+			expectEqual(t, calls[which](), alone[which])
+		}
+	})
+}
