@@ -28,6 +28,7 @@
     overlooked.
 13. Given the same payments, my statement's total is never less with a `round up` line than without it.
 14. Terms without that line pay me my tier's share to the centavo, and round nothing up.
+15. Valid input never crashes the service, however many calls run at once.
 
 ## Other rules
 - The association declares the events. It gives each an id and a run of days, and the wind and the

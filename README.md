@@ -250,7 +250,7 @@ a payout is for an event that's settled alone, unless it mentions a statement.
 - **A valid cover is settled.** One is refused only if its market is unknown, its payments exceed
   it, or a payment is outside the season or disagrees with the event about its id or days.
 - **The Stet code never overflows, panics or runs forever,** with arguments in the ranges below. That
-  leaves out the Go package around it, which has a known crash: see REVIEWS.md.
+  leaves out the Go package around it, which is only tested.
 
 The proofs stop there. They take Stet's own library as given, and don't limit a call's time or
 memory. They can't know whether the service has recorded and passed every payment. Their claims are
@@ -273,6 +273,8 @@ Only tested:
   whole seasons with a plain ledger, share one event among goroutines, and make slips in each field
   of the JSON. Goroutines also share a season of 30 storms, 25 events and 100 gauges, to make 10,000
   statements.
+- That calls from many goroutines don't crash the process. They draw every kind of call while the
+  collector runs, and a test of the package's types finds any copy of a pointer that the library left unset.
 
 Checked on every call: names and ids are UTF-8, dates exist, dates and times are in the years 0 to
 9999, a run of days doesn't end before it starts, amounts aren't negative, coordinates are within

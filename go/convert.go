@@ -59,13 +59,23 @@ func (l *loan) cover(c Cover) *C.typhoon_Cover {
 
 // These copy the library's values into Go's memory.
 
+// listFromC reads each item where it lies. An absent optional in one may hold any bits as a pointer,
+// and Go's collector would kill the process if it found those in a copy.
+func listFromC[From, To any](data *From, size C.size_t, one func(*From) To) []To {
+	items, converted := unsafe.Slice(data, size), make([]To, size)
+	for i := range items {
+		converted[i] = one(&items[i])
+	}
+	return converted
+}
+
 func textFromC(t C.typhoon_Text) string {
 	return string(unsafe.Slice((*byte)(unsafe.Pointer(t.data)), t.size))
 }
 
-func dateFromC(d C.typhoon_Date) Date { return Date{int(d.year), time.Month(d.month), int(d.day)} }
+func dateFromC(d *C.typhoon_Date) Date { return Date{int(d.year), time.Month(d.month), int(d.day)} }
 
-func daysFromC(d C.typhoon_Days) *Days { return &Days{dateFromC(d.first), dateFromC(d.last)} }
+func daysFromC(d C.typhoon_Days) *Days { return &Days{dateFromC(&d.first), dateFromC(&d.last)} }
 
 func timeFromC(seconds C.int64_t) time.Time { return time.Unix(int64(seconds), 0).In(PhilippineTime) }
 
@@ -83,13 +93,13 @@ func approachFromC(a *C.typhoon_Approach) *Approach {
 	}
 }
 
-func dailyRainFromC(d C.typhoon_DailyRain) DailyRain {
-	reading := Reading{textFromC(d.reading.gauge), dateFromC(d.reading.day), Rainfall(d.reading.rain)}
+func dailyRainFromC(d *C.typhoon_DailyRain) DailyRain {
+	reading := Reading{textFromC(d.reading.gauge), dateFromC(&d.reading.day), Rainfall(d.reading.rain)}
 	return DailyRain{reading, bool(d.is_backup)}
 }
 
 func totalFromC(t *C.typhoon_Total) *RainTotal {
-	return &RainTotal{Rainfall(t.rain), convert(unsafe.Slice(t.days.data, t.days.size), dailyRainFromC)}
+	return &RainTotal{Rainfall(t.rain), listFromC(t.days.data, t.days.size, dailyRainFromC)}
 }
 
 var statuses = [...]Status{
@@ -110,7 +120,7 @@ func measurementFromC(m *C.typhoon_Measurement) (*Approach, *RainTotal) {
 	return nil, totalFromC(member[C.typhoon_Total](&m.anon0))
 }
 
-func findingFromC(f C.typhoon_Finding) Finding {
+func findingFromC(f *C.typhoon_Finding) Finding {
 	finding := Finding{Trigger: textFromC(f.trigger), Status: statuses[f.status]}
 	if f.days.is_some {
 		finding.Days = daysFromC(f.days.value)
@@ -125,7 +135,7 @@ func findingFromC(f C.typhoon_Finding) Finding {
 		finding.StormName = textFromC(f.outcome.storm.value)
 	}
 	if missing := f.outcome.missing_days; missing.size > 0 {
-		finding.MissingDays = convert(unsafe.Slice(missing.data, missing.size), dateFromC)
+		finding.MissingDays = listFromC(missing.data, missing.size, dateFromC)
 	}
 	return finding
 }
@@ -136,7 +146,7 @@ func settlementFromC(s *C.typhoon_Settlement) Settlement {
 		Earned:    Money(s.earned),
 		Undecided: Money(s.undecided),
 		CoverLeft: Money(s.cover_left),
-		Findings:  convert(unsafe.Slice(s.findings.data, s.findings.size), findingFromC),
+		Findings:  listFromC(s.findings.data, s.findings.size, findingFromC),
 	}
 	if s.deciding.is_some {
 		settlement.Deciding = &settlement.Findings[s.deciding.value]
@@ -146,7 +156,7 @@ func settlementFromC(s *C.typhoon_Settlement) Settlement {
 
 func coverErrorFromC(e *C.typhoon_CoverError) *CoverError { return &CoverError{textFromC(e.message)} }
 
-func entryFromC(e C.typhoon_Entry) Entry {
+func entryFromC(e *C.typhoon_Entry) Entry {
 	entry := Entry{Event: textFromC(e.event), Days: *daysFromC(e.days)}
 	if e.verdict.kind == C.typhoon_Verdict_settled {
 		settlement := settlementFromC(member[C.typhoon_Settlement](&e.verdict.anon0))
@@ -157,11 +167,11 @@ func entryFromC(e C.typhoon_Entry) Entry {
 	return entry
 }
 
-func paymentFromC(p C.typhoon_Payment) Payment {
+func paymentFromC(p *C.typhoon_Payment) Payment {
 	return Payment{textFromC(p.event), *daysFromC(p.days), Money(p.amount)}
 }
 
-func overlookedFromC(o C.typhoon_Overlooked) Overlooked {
+func overlookedFromC(o *C.typhoon_Overlooked) Overlooked {
 	overlooked := Overlooked{Trigger: textFromC(o.trigger), Tier: *tierFromC(o.tier)}
 	overlooked.Storm, overlooked.Rain = measurementFromC(&o.measurement)
 	if o.storm.is_some {
@@ -175,11 +185,11 @@ func overlookedFromC(o C.typhoon_Overlooked) Overlooked {
 
 func statementFromC(s *C.typhoon_Statement) Statement {
 	return Statement{
-		Entries:    convert(unsafe.Slice(s.entries.data, s.entries.size), entryFromC),
+		Entries:    listFromC(s.entries.data, s.entries.size, entryFromC),
 		Total:      Money(s.total),
 		CoverLeft:  Money(s.cover_left),
 		Undecided:  Money(s.undecided),
-		Payments:   convert(unsafe.Slice(s.payments.data, s.payments.size), paymentFromC),
-		Overlooked: convert(unsafe.Slice(s.overlooked.data, s.overlooked.size), overlookedFromC),
+		Payments:   listFromC(s.payments.data, s.payments.size, paymentFromC),
+		Overlooked: listFromC(s.overlooked.data, s.overlooked.size, overlookedFromC),
 	}
 }
