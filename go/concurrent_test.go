@@ -3,6 +3,7 @@ package typhoon
 import (
 	"fmt"
 	"math/rand/v2"
+	"runtime"
 	"runtime/debug"
 	"sync"
 	"testing"
@@ -78,4 +79,11 @@ func TestAnyMixOfCallsGivesTheSameAnswers(t *testing.T) {
 			expectEqual(t, calls[which](), alone[which])
 		}
 	})
+}
+
+// Go allows a process 10,000 threads. That's lowered here, so that it needn't take minutes to reach.
+func TestThousandsOfCallsAtOnceNeedFewThreads(t *testing.T) {
+	defer debug.SetMaxThreads(debug.SetMaxThreads(100 + 10*runtime.NumCPU()))
+	terms, season := leyte(), must(NewSeason(heavySeason()))
+	together(10_000, func(n int) { must(terms.Statement(season, heavyCover(n))) })
 }
