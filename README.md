@@ -127,7 +127,8 @@ func settle(termsText string) (typhoon.Settlement, error) {
 ```
 
 Make the terms and the event once, and settle every member with them, from as many goroutines as
-you like. A service that settles one event at a time has four duties:
+you like. Four calls run at once for each processor, and the others wait their turn. A service that
+settles one event at a time has four duties:
 
 1. **Declare each event,** with an id and days that take in both its wind and its rain. Weather
    outside those days doesn't count. Never let two events share a day. The library only notices that
@@ -275,6 +276,7 @@ Only tested:
   statements.
 - That calls from many goroutines don't crash the process. They draw every kind of call while the
   collector runs, and a test of the package's types finds any copy of a pointer that the library left unset.
+  10,000 calls at once have to get by with a few threads.
 
 Checked on every call: names and ids are UTF-8, dates exist, dates and times are in the years 0 to
 9999, a run of days doesn't end before it starts, amounts aren't negative, coordinates are within

@@ -25,8 +25,28 @@ func (h heap) free() {
 	C.free(unsafe.Pointer(h.c))
 }
 
-// call runs one export on a new heap. Unless it returns an error, the caller has to free that heap.
+// A goroutine holds a thread while it's in C, and Go kills a process that has 10,000 threads, so calls
+// take turns. There are more turns than processors, so that a few slow calls don't hold up the rest.
+var turns = make(chan struct{}, 4*runtime.NumCPU())
+
+// end finishes a call whose result has been copied.
+func (h heap) end() {
+	h.free()
+	<-turns
+}
+
+// keep finishes a call whose result is a handle. The heap is freed when Go collects that.
+func keep[Handle any](h heap, handle *Handle) *Handle {
+	runtime.AddCleanup(handle, heap.free, h)
+	<-turns
+	return handle
+}
+
+// call waits for a turn, and runs one export on a new heap. Unless it returns an error, the caller has to
+// finish the call, by end or keep.
 func call(export func(*C.typhoon_Heap, *loan) C.typhoon_TryStatus) (heap, error) {
+	turns <- struct{}{}
+
 	// The reason why a call stopped is kept by its thread.
 	runtime.LockOSThread()
 	defer runtime.UnlockOSThread()
@@ -37,7 +57,7 @@ func call(export func(*C.typhoon_Heap, *loan) C.typhoon_TryStatus) (heap, error)
 	memory := heap{(*C.typhoon_Heap)(C.malloc(C.sizeof_typhoon_Heap))}
 	clear(unsafe.Slice((*byte)(unsafe.Pointer(memory.c)), C.sizeof_typhoon_Heap))
 	if export(memory.c, &lent) != C.typhoon_RETURNED {
-		defer memory.free()
+		defer memory.end()
 		return heap{}, &StoppedError{Reason: C.GoString(C.typhoon_stopped())}
 	}
 	return memory, nil

@@ -6,7 +6,6 @@ import "C"
 import (
 	"cmp"
 	"fmt"
-	"runtime"
 	"slices"
 )
 
@@ -54,11 +53,8 @@ func NewSeason(storms []Storm, rain []Reading, events []DeclaredEvent) (*Season,
 		return nil, cmp.Or(blameSeason(storms, rain, events), err)
 	}
 	if result.kind != C.typhoon_SeasonOrSeasonError_ok {
-		defer memory.free()
+		defer memory.end()
 		return nil, &SeasonError{Message: textFromC(member[C.typhoon_SeasonError](&result.anon0).message)}
 	}
-
-	handle := member[C.typhoon_Season](&result.anon0)
-	runtime.AddCleanup(handle, heap.free, memory)
-	return &Season{handle}, nil
+	return &Season{keep(memory, member[C.typhoon_Season](&result.anon0))}, nil
 }

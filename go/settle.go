@@ -109,7 +109,7 @@ func (t *Terms) Settle(event *Event, cover Cover) (Settlement, error) {
 	if err != nil {
 		return Settlement{}, cmp.Or(blameCover(cover), err)
 	}
-	defer memory.free()
+	defer memory.end()
 
 	if result.kind != C.typhoon_SettlementOrCoverError_ok {
 		return Settlement{}, coverErrorFromC(member[C.typhoon_CoverError](&result.anon0))

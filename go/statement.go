@@ -54,7 +54,7 @@ func (t *Terms) Statement(season *Season, cover Cover) (Statement, error) {
 	if err != nil {
 		return Statement{}, cmp.Or(blameCover(cover), err)
 	}
-	defer memory.free()
+	defer memory.end()
 
 	if result.kind != C.typhoon_StatementOrCoverError_ok {
 		return Statement{}, coverErrorFromC(member[C.typhoon_CoverError](&result.anon0))

@@ -11,7 +11,6 @@ import "C"
 import (
 	"cmp"
 	"fmt"
-	"runtime"
 	"slices"
 	"unicode/utf8"
 )
@@ -58,7 +57,7 @@ func Compile(text string) (*Terms, error) {
 		return nil, err
 	}
 	if result.kind != C.typhoon_TermsOrTermsError_ok {
-		defer memory.free()
+		defer memory.end()
 		failure := member[C.typhoon_TermsError](&result.anon0)
 		problem := &TermsError{Message: textFromC(failure.message)}
 		if failure.line.is_some {
@@ -66,10 +65,7 @@ func Compile(text string) (*Terms, error) {
 		}
 		return nil, problem
 	}
-
-	handle := member[C.typhoon_Terms](&result.anon0)
-	runtime.AddCleanup(handle, heap.free, memory)
-	return &Terms{handle}, nil
+	return &Terms{keep(memory, member[C.typhoon_Terms](&result.anon0))}, nil
 }
 
 // An Event is one spell of severe weather, for all the markets. It pays a member only once.
@@ -96,13 +92,10 @@ func NewEvent(id string, days Days, track []Fix, rain []Reading) (*Event, error)
 		return nil, cmp.Or(blameEvent(id, days, track, rain), err)
 	}
 	if result.kind != C.typhoon_EventOrEventError_ok {
-		defer memory.free()
+		defer memory.end()
 		return nil, &EventError{Message: textFromC(member[C.typhoon_EventError](&result.anon0).message)}
 	}
-
-	handle := member[C.typhoon_Event](&result.anon0)
-	runtime.AddCleanup(handle, heap.free, memory)
-	return &Event{handle}, nil
+	return &Event{keep(memory, member[C.typhoon_Event](&result.anon0))}, nil
 }
 
 // The library would take Go's zero time for a real one, in the year 1.
