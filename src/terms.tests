@@ -150,3 +150,29 @@ test "a comment that touches its # doesn't become part of a name" {
   expect slip("Tacloban Airport", "Tacloban Airport  #main gauge")
     == "6: put spaces around a # that begins a comment, or a number after one in a name"
 }
+
+test "a line that runs into a name is refused" {
+  advice = "can't come before another word in a name, so put it on a line of its own"
+  expect slip("Typhoon\n", "Typhoon ") == "18: `wait` {advice}"
+  expect slip("Three-day rain\n", "Three-day rain ") == "24: `wait` {advice}"
+  expect slip("Tacloban Airport\n", "Tacloban Airport ") == "6: `backup` {advice}"
+  expect slip("Typhoon\n  wait 7 days\n", "Typhoon ") == "18: `pay` {advice}"
+}
+
+test "quotation marks and // don't become part of a name" {
+  quoted = "6: a name can't have a double quotation mark"
+  expect slip("Tacloban Airport", `"Tacloban Airport"`) == quoted
+  expect slip("Tacloban Airport", "“Tacloban Airport”") == quoted
+  expect slip("Tacloban Airport", "Tacloban Airport // main")
+    == "6: a name can't have //, and a comment begins with #"
+}
+
+test "a name may look like a line, and its comment may hold anything" {
+  expect slip("backup Palo", "backup Palo backup") == "it compiled"
+  expect slip("Tacloban Airport", each("Pier #2", "St. Paul's")) == "it compiled"
+  expect slip("market Tacloban", "market Pay Less Arcade") == "it compiled"
+  expect slip("storm trigger Typhoon", "storm trigger Wind before the rain") == "it compiled"
+
+  noted = leyte_terms.replace("Airport", `Airport # "main" // wait for it`)
+  expect Terms.compile(noted) == Terms.compile(leyte_terms)
+}
