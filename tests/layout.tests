@@ -1,7 +1,9 @@
 // The association approves the terms by reading them, so they have to compile to what a person
 // sees.
 
+import random
 import unicode
+import /src/source { TermsError }
 import /src/terms { Terms }
 
 const text = """
@@ -97,4 +99,67 @@ table Note | text: Str {
   tag      | "#note"
   word     | "note"
   tier     | "pay 100% at 999 mm"
+}
+
+// The lines under a heading may come in any order, so any of them may follow a name.
+test "lines that run together are refused, and never lost" (seed: Int) {
+  var rng = random.new(seed), lines = List<Str>()
+  for section in [
+    ["season 2027-06-01 to 2027-12-31", "round up to 20 pesos"][..],
+    ["market San Jose", "at 1 km east 2 km north", "gauge Pier #2", "backup Palo"],
+    [
+      "storm trigger Wind",
+      "wait 1 day",
+      "pay 5% within 9 km at 8 km/h",
+      "pay 9% within 5 km at 8 km/h",
+    ],
+    ["market Dulag", "at 3 km east 4 km north", "gauge Roof", "backup Old Pier"],
+    ["rain trigger Rain", "wait 7 days", "total 3 days", "pay 20% at 200 mm", "pay 40% at 300 mm"],
+  ] {
+    var details = copy section[1..]
+    rng.shuffle(edit details)
+    lines.push(section[0])
+    lines.append(details)
+  }
+
+  expect meaning(lines.join("\n")) is not none
+
+  for at in 1..lines.size {
+    for gap in [" ", "\t", "   "] {
+      expect meaning(lines[..at].join("\n") + gap + lines[at..].join("\n")) is none
+    }
+  }
+}
+
+// `is_keyword` marks a word that can only end a name, and `is_barred` one that can't be in it at
+// all.
+table Word      | text: Str  | is_keyword: Bool | is_barred: Bool {
+  wait          | "wait"     | true             | false
+  pay           | "pay"      | true             | false
+  backup        | "backup"   | true             | false
+  capital       | "Pay"      | false            | false
+  longer        | "waiting"  | false            | false
+  suffix        | "pre-pay"  | false            | false
+  other_keyword | "total"    | false            | false
+  slash         | "N/S"      | false            | false
+  apostrophes   | "‘Paul's’" | false            | false
+  slashes       | "a//b"     | false            | true
+  straight      | `6"`       | false            | true
+  opening       | "“Old"     | false            | true
+  closing       | "Pier”"    | false            | true
+}
+
+test "a name of any kind is refused just when it has a slip" {
+  (at, start) =
+    each((2, "market"), (4, "gauge"), (5, "backup"), (6, "storm trigger"), (8, "rain trigger"))
+  words = [each(Word.all), each(Word.all)]
+  for name in [words[..1], words[..], [:capital, words[0], words[1]]] {
+    var lines = text.lines().map(line => "{line}")
+    lines[at] = "{start} {name.map(word => word.text).join(" ")} # wait for “it” // too"
+    if name.any(word => word.is_barred) or name[..name.size - 1].any(word => word.is_keyword) {
+      expect Terms.compile(lines.join("\n")) fails TermsError(e) and e.line == at + 1
+    } else {
+      _ = Terms.compile(lines.join("\n"))
+    }
+  }
 }
