@@ -29,6 +29,7 @@
 13. Given the same payments, my statement's total is never less with a `round up` line than without it.
 14. Terms without that line pay me my tier's share to the centavo, and round nothing up.
 15. Valid input never crashes the service, however many calls run at once.
+16. My terms never lose a wait, a tier or a backup because its line ran into a name.
 
 ## Other rules
 - The association declares the events. It gives each an id and a run of days, and the wind and the
@@ -59,7 +60,8 @@
   zero is ignored, and an id with only zeros holds nothing.
 - Terms are refused if they have a character that can't be seen, other than spaces, tabs and line
   endings. A comment may have a no-break or zero-width one, but no control character.
-- Spaces and tabs between the words of a name in the terms count as one space.
+- Spaces and tabs between the words of a name in the terms count as one space. Only they separate words,
+  so `pre-pay` isn't the word `pay`. The double quotation marks that a name can't have are `"`, `“` and `”`.
 - A number with too many decimal places is refused, in the terms and in JSON, and never rounded.
   Pesos, percentages and millimeters have two, kilometers three, and km/h one.
 

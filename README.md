@@ -66,6 +66,16 @@ A mistake is refused with its line number, and so is a tier that pays no more fo
 A `#` begins a comment at the start of a line, or where it stands alone. In a name it needs a digit
 after it, as in `Pier #2`.
 
+The name of a market, gauge, backup or trigger is the rest of its line. So that another line can't be
+lost in it, the terms are refused if a name has:
+
+- `wait`, `pay` or `backup` as a whole word in lower case, with another word after it, or
+- `//`, or a double quotation mark, straight or curly.
+
+A comment may hold any of those. **Other slips in a name aren't noticed,** such as a misspelled gauge.
+
+The tiers and waits work like this:
+
 - **A storm tier** is met if, at any one second, the center is that near or nearer and the storm's
   wind is that strong or stronger. Between two fixes, the position and the wind change at a steady
   rate. Distances are rounded down to the meter.
@@ -199,7 +209,8 @@ a payout is for an event that's settled alone, unless it mentions a statement.
 
 - **Terms.** Compiled terms have the season, step, markets, triggers and tiers that their lines give,
   with exactly the numbers, dates and names that are written there. A line that isn't understood gets
-  the terms refused. Finding those lines in the text is only tested.
+  the terms refused. No name has `//`, a double quotation mark, or `wait`, `pay` or `backup` before another
+  word. Finding those lines and words in the text is only tested.
 - **Events.** An event has exactly the id, days, fixes and readings that it was given. It's refused
   just when its id is blank, two fixes or two readings disagree, or a fix is more than 24 hours
   before the next.
@@ -262,7 +273,7 @@ Only tested:
 - Cutting the terms into sections, lines and words, and dropping comments. That good terms are
   accepted and mistakes refused, a tier's quoted text, and the wording of errors. Generated terms,
   with numbers from the whole of their ranges, have to compile to what was written. Comments and
-  characters that can't be seen are tried on every line.
+  characters that can't be seen are tried on every line, and so is running it into the next.
 - Which tier or run of days is shown when two tie, and that a finding with no tier shows the nearest
   that the weather came.
 - That the gap which a track's refusal gives is the earliest.

@@ -129,6 +129,24 @@ pub fn Line.name_after(self, count: Size) -> Text fails TermsError {
     fail @error("put spaces around a # that begins a comment, or a number after one in a name")
   }
 
+  // A line that ran into this one would lose its wait, its tier or its backup.
+  for word in @words[count..@words.size - 1] {
+    if word is "wait" | "pay" | "backup" {
+      fail @error(
+        "`{word}` can't come before another word in a name, so put it on a line of its own"
+      )
+    }
+  }
+
+  // These were probably meant as a comment or as quoting, and the name would match nothing.
+  if name.contains("//") {
+    fail @error("a name can't have //, and a comment begins with #")
+  }
+
+  if name.contains(`"`) or name.contains("“") or name.contains("”") {
+    fail @error("a name can't have a double quotation mark")
+  }
+
   name
 }
 
