@@ -206,3 +206,26 @@ test "two storms in one track are refused, rather than joined by a line that pay
   track = [fix_at(10, 0, -282, 1244, 200), fix_at(30, 0, 1718, 1244, 200)]
   expect amihan(track, []) fails EventError { .. }
 }
+
+// What an event of the 19th to the 22nd with no rain pays, or none if it's refused.
+fn dry_payout(track: [Fix]) -> Amount? {
+  rain = readings("Tacloban Airport", 19, [0, 0, 0, 0])
+  event = Event("Amihan", november_days(19, 22), track, rain) catch _ { return none }
+  settle(leyte, event, member()).payout
+}
+
+test "one bad position is refused, rather than joined by a line that pays" {
+  (before, after) = (fix_at(20, 0, 1436, 2488, 190), fix_at(20, 12, 1400, 2550, 190))
+  expect dry_payout([before, fix_at(20, 6, 0, 0, 190), after]) is none
+  expect dry_payout([before, after]) == 0
+}
+
+test "a storm may move at 150 km/h, or 150 km in any time, and not a meter more" {
+  far = fix_at(20, 6, 1168, 1274, 150)
+  expect dry_payout([far, fix_at(20, 12, 268, 1274, 150)]) == 6000
+  expect dry_payout([far, fix_at(20, 12, 267.999, 1274, 150)]) is none
+
+  near = fix_at(20, 6, 793, 1274, 150)
+  expect dry_payout([near, Fix { ..fix_at(20, 6, 643, 1274, 150), at: near.at + 60 }]) == 6000
+  expect dry_payout([near, Fix { ..fix_at(20, 6, 642.999, 1274, 150), at: near.at + 60 }]) is none
+}

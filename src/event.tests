@@ -20,3 +20,15 @@ test "a gap of a second over 24 hours refuses the event, even outside its days" 
   expect problem("Amihan", if each(false, true) { track.reversed() } else { track }, [])
     == "the track has more than 24 hours between its fixes at {times}"
 }
+
+test "a fix that the storm couldn't have reached refuses the event, in any order" {
+  fixes = [
+    fix_at(20, 0, 1436, 2488, 190),
+    fix_at(20, 6, 0, 0, 190),
+    fix_at(20, 12, 1400, 2550, 190),
+  ]
+  order = each([0, 1, 2], [0, 2, 1], [1, 0, 2], [1, 2, 0], [2, 0, 1], [2, 1, 0])
+  expect problem("Amihan", order.map(at => fixes[at]), [])
+    == "the track moves more than 150 km, at more than 150 km/h, between its fixes at "
+      + "2027-11-19T16:00:00.000Z and 2027-11-19T22:00:00.000Z"
+}

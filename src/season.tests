@@ -53,3 +53,15 @@ test "records are checked though no event uses them, and a track's refusal names
   expect problem([], [], readings("Palo", 8, [1]) + readings("Palo", 8, [2]))
     == "gauge Palo has two different readings for 2027-11-08"
 }
+
+test "a storm that jumps refuses the season, whether or not an event names it" {
+  fixes = [
+    fix_at(20, 0, 1436, 2488, 190),
+    fix_at(20, 6, 0, 0, 190),
+    fix_at(20, 12, 1400, 2550, 190),
+  ]
+  event = declared("A", 19, 22, if each(false, true) { ["Bagwis"] } else { [] })
+  expect problem([passes("Amihan", 20), NamedTrack { name: "Bagwis", fixes }], [event])
+    == "storm Bagwis: the track moves more than 150 km, at more than 150 km/h, between its fixes at "
+      + "2027-11-19T16:00:00.000Z and 2027-11-19T22:00:00.000Z"
+}
