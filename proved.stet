@@ -15,7 +15,7 @@ import ./src/rain {
 }
 import ./src/season { Season, are_apart }
 import ./src/terms { Market, Peril, RainTier, StormTier, Terms, Trigger }
-import ./src/track { every_leg_counts, is_leg_of }
+import ./src/track { every_leg_counts, is_jump, is_leg_of }
 import ./typhoon {
   Entry, Statement, are_payments_of, left_after, may_yet_qualify, owed, qualifies, settle,
   settled_alone, worth,

@@ -55,7 +55,7 @@ pub proof fn a_pass_between_fixes_counts(
 }
 
 // A storm's evidence is a true measurement between two of the caller's fixes, on a day that counts.
-// Those fixes are at most 24 hours apart.
+// Those fixes are at most 24 hours apart, and the storm didn't have to jump from one to the other.
 pub proof fn storm_evidence_is_real(
   terms: Terms,
   id: Str,
@@ -70,6 +70,7 @@ pub proof fn storm_evidence_is_real(
       if finding.outcome.measurement is some(:storm(seen)) {
         is_leg_of(fixes, seen.leg)
           and seen.leg.to.at - seen.leg.from.at <= 24 * 60 * 60
+          and not is_jump(seen.leg)
           and counts(local_day(seen.at), days, terms, terms.triggers[i], cover)
           and terms.markets.get(cover.market) is some(market)
           and seen.is_true_for(market.place)

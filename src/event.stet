@@ -3,7 +3,7 @@
 import ./calendar { Days }
 import ./leg { Fix }
 import ./rain { Reading, Records, readings_conflict }
-import ./track { Track, fixes_conflict, has_long_gap }
+import ./track { Track, is_faulty }
 
 // The storm of an event that's settled alone has no name.
 pub data Storm { name: Text?, track: Track }
@@ -19,8 +19,7 @@ pub type Event {
 pub data EventError { message: Text }
 
 export fn Event.new(id: Str, days: Days, track: [Fix], rain: [Reading]) -> Event fails EventError {
-  claim fails
-    == (id.is_blank() or fixes_conflict(track) or has_long_gap(track) or readings_conflict(rain))
+  claim fails == (id.is_blank() or is_faulty(track) or readings_conflict(rain))
 
   // The event is what the caller gave, with nothing lost and nothing made up.
   claim if succeeds { result.id == id and result.days == days }

@@ -4,7 +4,7 @@ import ./calendar { Days }
 import ./event { Event, Storm }
 import ./leg { Fix }
 import ./rain { Reading, Records, readings_conflict }
-import ./track { Track, fixes_conflict, has_long_gap }
+import ./track { Track, is_faulty }
 
 pub data NamedTrack { name: Text, fixes: List<Fix> }
 pub data DeclaredEvent { id: Text, days: Days, storms: List<Text> }
@@ -74,7 +74,7 @@ export fn Season.new(storms: [NamedTrack], rain: [Reading], events: [DeclaredEve
 
 spec fn are_sound(storms: [NamedTrack]) -> Bool {
   every j, storm in storms {
-    not (storm.name.is_blank() or fixes_conflict(storm.fixes) or has_long_gap(storm.fixes))
+    not (storm.name.is_blank() or is_faulty(storm.fixes))
       and every i in 0..j { storms[i].name != storm.name }
   }
 }

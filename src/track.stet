@@ -27,7 +27,7 @@ pub LongGap is Shown {
 
 // Joins each fix to the next one in time. They may come in any order, and may be repeated.
 pub fn Track.new(fixes: [Fix]) -> Track fails ConflictingFixes | LongGap {
-  claim fails == (fixes_conflict(fixes) or has_long_gap(fixes))
+  claim fails == is_faulty(fixes)
   claim if succeeds { result.joins(fixes) }
   claim if succeeds {
     every a in fixes {
@@ -76,6 +76,10 @@ spec fn spans(legs: [Leg], at: Int) -> Bool {
   any leg in legs { leg.has(at) }
 }
 
+pub spec fn is_faulty(fixes: [Fix]) -> Bool {
+  fixes_conflict(fixes) or has_long_gap(fixes) or has_jump(fixes)
+}
+
 pub spec fn fixes_conflict(fixes: [Fix]) -> Bool {
   any a in fixes {
     any b in fixes { a.at == b.at and a != b }
@@ -83,10 +87,22 @@ pub spec fn fixes_conflict(fixes: [Fix]) -> Bool {
 }
 
 // Whether two fixes are more than 24 hours apart, with no other between them in time.
-pub spec fn has_long_gap(fixes: [Fix]) -> Bool {
+spec fn has_long_gap(fixes: [Fix]) -> Bool {
   any leg: Leg {
     is_leg_of(fixes, leg) and leg.to.at - leg.from.at > 24 * 60 * 60
   }
+}
+
+spec fn has_jump(fixes: [Fix]) -> Bool {
+  any leg: Leg { is_leg_of(fixes, leg) and is_jump(leg) }
+}
+
+// Whether a leg is over 150 km long, to the meter below, and longer than 150 km/h would cover.
+pub spec fn is_jump(leg: Leg) -> Bool {
+  east = leg.to.center.east.units - leg.from.center.east.units
+  north = leg.to.center.north.units - leg.from.center.north.units
+  meters = (east * east + north * north).isqrt()
+  meters > 150 * 1000 and meters > 150 * 1000 * (leg.to.at - leg.from.at) / (60 * 60)
 }
 
 // Whether a leg runs between two of these fixes, with no other between them in time.

@@ -54,3 +54,74 @@ test "a track is refused at its earliest gap of over 24 hours" (steps: List<(Ste
 
   _ = Track(fixes)
 }
+
+type Corner = Int where -2 <= it <= 2
+type Nudge = Int where -1 <= it <= 1
+type Stride { east: Corner, north: Corner, nudge: Nudge, pause: Pause }
+
+table Pause         | seconds: Int {
+  second            | 1
+  almost_an_hour    | 3599
+  hour              | 3600
+  just_over_an_hour | 3601
+  almost_two_hours  | 7199
+  two_hours         | 7200
+  day               | 86_400
+}
+
+// Strides of 90 km east and 120 km north, give or take a meter, fall on both sides of both limits.
+fn walk(strides: [Stride]) -> List<Fix> {
+  var fixes: List<Fix> = [fix_at(8, 0, 0, 0, 120)]
+  for stride in strides.first_items(30) {
+    var next = fixes[fixes.size - 1]
+    next.at += stride.pause.seconds
+    next.center.east += Kilometers.units(90_000 * stride.east + stride.nudge)
+    next.center.north += Kilometers.units(120_000 * stride.north + stride.nudge)
+    fixes.push(next)
+  }
+
+  fixes
+}
+
+fn refusal(fixes: [Fix]) -> Text {
+  _ = Track(fixes) catch fault { return "{fault}" }
+  "it was accepted"
+}
+
+// It compares squares, and so takes no root.
+fn is_out_of_reach(from: Fix, to: Fix) -> Bool {
+  reach = max(150_000, (to.at - from.at) * 125 / 3)
+  (east, north) = (to.center.east - from.center.east, to.center.north - from.center.north)
+  east.units.pow(2) + north.units.pow(2) >= (reach + 1).pow(2)
+}
+
+test "a track is refused at its earliest jump, and at no other move" (strides: List<Stride>) {
+  fixes = walk(strides)
+  said = refusal(fixes.reversed() + fixes)
+  for at in 1..fixes.size {
+    (from, to) = (fixes[at - 1], fixes[at])
+    if is_out_of_reach(from, to) {
+      expect said.starts_with("the track moves")
+      expect said.ends_with("{Moment.from_seconds(from.at)} and {Moment.from_seconds(to.at)}")
+      return
+    }
+  }
+
+  expect said == "it was accepted"
+}
+
+test "a jump doesn't hide a later gap or conflict" (strides: List<Stride>) {
+  fixes = walk(strides)
+  last = fixes[fixes.size - 1]
+  bad = Fix { ..last, at: last.at + each(0, 86_401), center: Point { east: 9999, north: 0 } }
+  expect refusal(fixes + [bad]) == refusal([last, bad])
+  expect not refusal([last, bad]).starts_with("the track moves")
+}
+
+// The storm stays 1,400 km away, and in six hours it could have come only 900 km nearer.
+test "one stray fix can't bring a distant storm to a market" (stray: Point, which: Step) {
+  var fixes = List.filled_by(8, i => fix_at(8, 6 * i, 1400, Kilometers(50 * i), 190))
+  fixes[which].center = stray
+  nearest = distance(fixes, 0) catch _ { return }
+  expect nearest is some(km) and km >= 499
+}
