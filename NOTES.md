@@ -43,6 +43,8 @@
   evidence is the run with the largest total, and lists only real readings.
 - Fixes that follow each other in time may be 24 hours apart at most. A longer gap refuses the whole
   event, even outside its days. The refusal gives both times of the earliest such gap, in UTC.
+- A jump refuses it likewise, with both times of the earliest. It's only reported if that track has no
+  such gap, and no fixes that disagree. Like those, it comes before a fault in a later storm or in the rain.
 - A share of the cover is rounded down to the centavo, before any `round up` line is applied.
 - If the multiple that an event earns is past the largest amount, 92,233,720,368,547,758.07, it's shown as
   that amount, so that the cover is still settled. That changes no payout.

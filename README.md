@@ -143,9 +143,12 @@ settles one event at a time has four duties:
 1. **Declare each event,** with an id and days that take in both its wind and its rain. Weather
    outside those days doesn't count. Never let two events share a day. The library only notices that
    when the day is listed under one that has paid the member, and then it refuses the other.
-   A track is one storm's, and an event is refused if a fix is more than 24 hours before the next.
-   Two storms with a shorter gap can't be told apart, and the line between them can pay. If two
-   storms share a day, settle each in turn under one id, or use a season.
+   A track is one storm's. An event is refused if a fix is more than 24 hours before the next, or if
+   the track *jumps*: a fix is more than 150 km from the next, and the storm would have to move faster
+   than 150 km/h between them. That's measured in a straight line, rounded down to the meter.
+   **A smaller error in a position is believed,** and so are two storms in one track that keep within
+   those limits, so the line between such fixes can pay. If two storms share a day, settle each in turn
+   under one id, or use a season.
 2. **Record each payout** in the cover's `Payments`, with that id and those days. Read the payments,
    settle and record in one transaction for each member, since the library only knows what it's told.
 3. **Keep a payment of zero with each event's latest days** among each member's `Payments`. An id
@@ -212,8 +215,8 @@ a payout is for an event that's settled alone, unless it mentions a statement.
   the terms refused. No name has `//`, a double quotation mark, or `wait`, `pay` or `backup` before another
   word. Finding those lines and words in the text is only tested.
 - **Events.** An event has exactly the id, days, fixes and readings that it was given. It's refused
-  just when its id is blank, two fixes or two readings disagree, or a fix is more than 24 hours
-  before the next.
+  just when its id is blank, two fixes or two readings disagree, a fix is more than 24 hours
+  before the next, or the track jumps. So no storm is measured along a jump.
 - **Days.** Only days in the event, in the season and after the trigger's wait are covered. Each
   runs from midnight to midnight, eight hours ahead of UTC.
 - **Storms.** A storm tier is met exactly when the storm was near and strong enough at some whole
@@ -276,7 +279,7 @@ Only tested:
   characters that can't be seen are tried on every line, and so is running it into the next.
 - Which tier or run of days is shown when two tie, and that a finding with no tier shows the nearest
   that the weather came.
-- That the gap which a track's refusal gives is the earliest.
+- That the gap or jump which a track's refusal gives is the earliest, and that a jump is reported last.
 - Which storm a finding shows when several meet the same tier, or none does.
 - Just which storms and runs are listed as overlooked, with their names, days, measurements and order.
 - That whole seasons and statements agree with plain models, which share no code with the library.

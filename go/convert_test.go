@@ -17,7 +17,7 @@ func TestEveryFixArrives(t *testing.T) {
 	far := make([]Fix, 300)
 	for i := range far {
 		at := start.Add(time.Duration(i) * 3607 * time.Second)
-		far[i] = Fix{at, -9_999_999 + Distance(i), 9_000_001 + Distance(i), 4001 + Wind(i)}
+		far[i] = Fix{at, -3_059_999 + Distance(i), 4_080_001 + Distance(i), 4001 + Wind(i)}
 	}
 
 	// Each fix in turn is the only one that comes near enough.

@@ -44,10 +44,17 @@ type records struct {
 func atTheLimits() *records {
 	first, leap, last := Date{0, 1, 1}, Date{2028, 2, 29}, Date{9999, 12, 31}
 	const edge = 10_000 * Kilometer
+
+	// The storm takes eight days from one corner of the map to the other.
+	track := []Fix{{hour(12, 6), -edge, edge, 0}, {hour(20, 6), edge, -edge, 500 * KPH}}
+	for day := 13; day < 20; day++ {
+		east := Distance(day-16) * 2490 * Kilometer
+		track = append(track, Fix{At: hour(day, 6).UTC(), East: east, North: -east})
+	}
 	return &records{
 		ID:    "Amihan",
 		Days:  amihanDays,
-		Track: []Fix{{hour(20, 0), -edge, edge, 0}, {hour(20, 6), edge, -edge, 500 * KPH}, {At: hour(20, 12).UTC()}},
+		Track: track,
 		Rain:  []Reading{{"Palo", first, 0}, {"Guiuan", last, 5000 * Millimeter}, {"Santo Niño", leap, 1}, {"Dulag", november(19), 1}},
 		Cover: vendor(
 			Payment{"Bagwis", Days{first, last}, 0},

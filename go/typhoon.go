@@ -73,7 +73,7 @@ type Event struct{ handle *C.typhoon_Event }
 
 // NewEvent checks and copies an event's records, which may be in any order. Weather outside days
 // doesn't count. The track is empty if there was no storm. Fixes that follow each other in time may
-// be 24 hours apart at most.
+// be 24 hours apart at most, and if they're over 150 km apart, the storm may move at 150 km/h at most.
 func NewEvent(id string, days Days, track []Fix, rain []Reading) (*Event, error) {
 	if i := slices.IndexFunc(track, Fix.hasNoTime); i >= 0 {
 		return nil, &EventError{Message: fmt.Sprintf("track[%d] has no time", i)}

@@ -66,6 +66,7 @@ func TestBadRecordsAreRefused(t *testing.T) {
 	expectEqual(t, track(Fix{noon, 10_000 * Kilometer, -10_000 * Kilometer, 500 * KPH}), nil)
 	expectError[*EventError](t, track(Fix{}), "track[0] has no time")
 	expectError[*EventError](t, track(Fix{At: noon}, Fix{At: noon, East: Meter}), "two different fixes")
+	expectError[*EventError](t, track(Fix{At: noon}, Fix{At: hour(20, 13), East: 151 * Kilometer}), "150 km/h")
 	expectError[*StoppedError](t, track(Fix{At: noon, Wind: 999 * KPH}), "0 to 500 km/h")
 	expectError[*StoppedError](t, track(Fix{At: noon, East: 10_001 * Kilometer}), "-10000 to 10000 km")
 	expectError[*StoppedError](t, track(Fix{At: noon.AddDate(8000, 0, 0)}), "a time has to be in the years")

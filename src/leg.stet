@@ -26,6 +26,12 @@ pub fn Leg.has(self, at: Int) -> Bool { @from.at <= at <= @to.at }
 
 fn Leg.duration(self) -> Int { max(@to.at - @from.at, 1) }
 
+// The leg's length, rounded down.
+pub fn Leg.meters(self) -> Int {
+  path = @from.center.offset_to(@to.center)
+  path.dot(path).isqrt()
+}
+
 // What a value that goes steadily from `start` to `end` is at a second, times the leg's duration.
 spec fn Leg.scaled(self, start: Int, end: Int, at: Int) -> Int {
   claim if at == @from.at { result == start * @duration() }

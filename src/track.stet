@@ -25,9 +25,45 @@ pub LongGap is Shown {
   }
 }
 
-// Joins each fix to the next one in time. They may come in any order, and may be repeated.
-pub fn Track.new(fixes: [Fix]) -> Track fails ConflictingFixes | LongGap {
+// A leg that's both longer and faster than this has a bad position at one end. A short one may be
+// any speed, since fixes that are minutes apart can disagree about where the center is.
+const max_jump_km = 150
+const max_speed_kph = 150
+
+pub data Jump { from: UnixTime, to: UnixTime }
+
+pub Jump is Shown {
+  fn text(self) -> Text {
+    times = "{Moment.from_seconds(@from)} and {Moment.from_seconds(@to)}"
+    limits = "more than {max_jump_km} km, at more than {max_speed_kph} km/h"
+    "the track moves {limits}, between its fixes at {times}"
+  }
+}
+
+// The fixes may come in any order, and may be repeated. A conflict or a gap anywhere in the track
+// is reported before a jump.
+pub fn Track.new(fixes: [Fix]) -> Track fails ConflictingFixes | LongGap | Jump {
   claim fails == is_faulty(fixes)
+  claim if succeeds { result.joins(fixes) }
+  claim if succeeds {
+    every a in fixes {
+      every b in fixes {
+        every at in a.at..=b.at { spans(result.legs, at) }
+      }
+    }
+  }
+
+  track = join(fixes)
+  if track.legs.first_where(is_too_fast) is some(leg) {
+    fail Jump { from: leg.from.at, to: leg.to.at }
+  }
+
+  track
+}
+
+// Joins each fix to the next one in time.
+fn join(fixes: [Fix]) -> Track fails ConflictingFixes | LongGap {
+  claim fails == (fixes_conflict(fixes) or has_long_gap(fixes))
   claim if succeeds { result.joins(fixes) }
   claim if succeeds {
     every a in fixes {
@@ -70,6 +106,13 @@ pub fn Track.new(fixes: [Fix]) -> Track fails ConflictingFixes | LongGap {
   }
 
   Track { legs }
+}
+
+fn is_too_fast(leg: Leg) -> Bool {
+  claim result == is_jump(leg)
+
+  meters = leg.meters()
+  meters > max_jump_km * 1000 and meters * 3600 > max_speed_kph * 1000 * (leg.to.at - leg.from.at)
 }
 
 spec fn spans(legs: [Leg], at: Int) -> Bool {
