@@ -10,6 +10,7 @@ import (
 	"strings"
 	"syscall"
 	"testing"
+	"unicode/utf8"
 )
 
 const (
@@ -105,15 +106,15 @@ func trySlips(t *testing.T, run func(io.Writer, string, string, string) error, w
 		text := contents(t, file)
 		for _, at := range regexp.MustCompile(`"(\w+)": `).FindAllStringSubmatchIndex(text, -1) {
 			key := text[at[2]:at[3]]
-			if file == members && (key == "name" || key == "cover") {
-				continue // A member is the service's own record, and not the library's.
-			}
 			var value json.RawMessage
 			if err := json.NewDecoder(strings.NewReader(text[at[1]:])).Decode(&value); err != nil {
 				t.Fatal(err)
 			}
 
 			for _, slip := range slips(key, string(value)) {
+				if file == members && key == "name" && !utf8.ValidString(slip) {
+					continue // A member's name is only printed, and needn't match anything in the terms.
+				}
 				files := []string{weather, members}
 				files[which] = changed(t, file, text, text[:at[0]]+slip+text[at[1]+len(value):])
 				var out strings.Builder

@@ -1,7 +1,10 @@
 package main
 
 import (
+	"encoding/json"
 	"io"
+	"regexp"
+	"slices"
 	"strings"
 	"testing"
 )
@@ -41,6 +44,37 @@ func TestMembersMayShareANameOrAMarket(t *testing.T) {
 		err := runSeason(&out, terms, season, changed(t, members, from, to))
 		if err != nil || !strings.HasSuffix(out.String(), "Total to send: PHP 11875.13\n") {
 			t.Errorf("with %s, got error %v, and:\n%s", to, err, &out)
+		}
+	}
+}
+
+// Any stretch of the list is cut out or repeated, as a slip in editing might.
+func TestAnAcceptedListSettlesEachOfItsMembersOnce(t *testing.T) {
+	text := contents(t, members)
+	marks := regexp.MustCompile(`[][{},]`).FindAllStringIndex(text, -1)
+	edges := slices.Compact(slices.Concat(marks...))
+	heading := regexp.MustCompile(`(?m)^(\w*, \w+): (?:pay|send) `)
+	for _, end := range edges {
+		for _, start := range edges {
+			for _, glue := range []string{"", ","} {
+				edited := text[:end] + glue + text[start:]
+				if !json.Valid([]byte(edited)) {
+					continue
+				}
+				for weather, command := range commands {
+					var out strings.Builder
+					if command(&out, terms, weather, changed(t, members, text, edited)) != nil {
+						continue
+					}
+					settled := map[string]bool{}
+					for _, match := range heading.FindAllStringSubmatch(out.String(), -1) {
+						settled[match[1]] = true
+					}
+					if len(settled) != strings.Count(edited, `"name"`) || len(settled) != strings.Count(edited, `"cover"`) {
+						t.Fatalf("only %v were settled, from:\n%s", settled, edited)
+					}
+				}
+			}
 		}
 	}
 }
