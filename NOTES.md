@@ -66,6 +66,8 @@
   so `pre-pay` isn't the word `pay`. The double quotation marks that a name can't have are `"`, `“` and `”`.
 - A number with too many decimal places is refused, in the terms and in JSON, and never rounded.
   Pesos, percentages and millimeters have two, kilometers three, and km/h one.
+- In the sample caller's list, a name or a cover that's `null` is missing. Of two members with the same
+  name and market, the later is at fault. Names that differ only in case or spacing are two members.
 
 ## Other rules for a season
 - A season is refused for its first fault: a record that an event would be refused for, even in a storm

@@ -38,6 +38,10 @@ cover that's refused is left out of that total and reported, and the exit status
 go run ./cmd/payout -season ../examples/leyte.terms ../examples/season.json ../examples/members.json
 ```
 
+For an event or a season, the whole list of members is refused if a member's name or cover is missing or
+given twice, a name is blank, or two members have exactly the same name and market. No payout is printed,
+the member at fault is given by place in the list, counting from 1, and the exit status is 1.
+
 ## Write the terms
 
 ```text

@@ -4,7 +4,6 @@ package main
 
 import (
 	"bufio"
-	"encoding/json"
 	"errors"
 	"fmt"
 	"io"
@@ -13,11 +12,6 @@ import (
 
 	"typhoon"
 )
-
-type member struct {
-	Name  string
-	Cover typhoon.Cover
-}
 
 func main() {
 	args, command := os.Args[1:], run
@@ -44,7 +38,7 @@ func run(out io.Writer, termsFile, eventFile, membersFile string) error {
 	if err != nil {
 		return err
 	}
-	members, err := load(membersFile, readJSON[[]member])
+	members, err := load(membersFile, readMembers)
 	if err != nil {
 		return err
 	}
@@ -74,11 +68,6 @@ func load[T any](file string, read func([]byte) (T, error)) (value T, err error)
 		return value, fmt.Errorf("%s: %w", file, err)
 	}
 	return value, nil
-}
-
-func readJSON[T any](data []byte) (value T, err error) {
-	err = json.Unmarshal(data, &value)
-	return value, err
 }
 
 func readTerms(data []byte) (*typhoon.Terms, error) { return typhoon.Compile(string(data)) }

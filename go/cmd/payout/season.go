@@ -20,7 +20,7 @@ func runSeason(out io.Writer, termsFile, seasonFile, membersFile string) error {
 	if err != nil {
 		return err
 	}
-	members, err := load(membersFile, readJSON[[]member])
+	members, err := load(membersFile, readMembers)
 	if err != nil {
 		return err
 	}

@@ -39,9 +39,9 @@ func TestARefusedEventIsShownInItsStatement(t *testing.T) {
 }
 
 func TestTheAssociationsTotalDoesNotOverflow(t *testing.T) {
-	const rich = `{"name": "Luz", "cover": {"market": "Tacloban", "amount": 9e16, "starts": "2027-06-01", "payments": []}},`
+	const rich = `{"name": "Nena", "cover": {"market": "Tacloban", "amount": 9e16, "starts": "2027-06-01", "payments": []}},`
 	var out strings.Builder
-	err := runSeason(&out, terms, season, changed(t, members, "[", "["+rich+rich))
+	err := runSeason(&out, terms, season, changed(t, members, "[", "["+rich+strings.Replace(rich, "Nena", "Inday", 1)))
 	if err != nil || !strings.HasSuffix(out.String(), "Total to send: PHP 144000000000011875.13\n") {
 		t.Errorf("got error %v, and:\n%s", err, &out)
 	}
