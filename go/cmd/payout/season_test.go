@@ -33,8 +33,22 @@ func TestARefusedEventIsShownInItsStatement(t *testing.T) {
 	var out strings.Builder
 	err := runSeason(&out, terms, season, changed(t, members, "August monsoon", "Amihan"))
 	const want = "\n  Amihan, 2027-11-19 to 2027-11-22: refused: Amihan was paid for other days"
-	if err != nil || !strings.Contains(out.String(), want) {
+	if err == nil || !strings.HasPrefix(err.Error(), "Ben: event Amihan: ") || !strings.Contains(out.String(), want) {
 		t.Errorf("got error %v, and:\n%s", err, &out)
+	}
+}
+
+func TestARefusedEventIsReportedAndTheRestIsSent(t *testing.T) {
+	const old = `[{"event": "Old", "days": {"first": "2027-11-19", "last": "2027-11-20"}, "amount": 100}]`
+	var out strings.Builder
+	err := runSeason(&out, terms, season, changed(t, members, "[]", old))
+	const want = "Luz: event Amihan: Amihan shares a day with Old (2027-11-19 to 2027-11-20), which was already paid"
+	if err == nil || err.Error() != want {
+		t.Errorf("got error %v", err)
+	}
+	if !strings.HasPrefix(out.String(), "Luz, Tacloban: send PHP 2000.00 ") ||
+		!strings.HasSuffix(out.String(), "Total to send: PHP 5875.13\n") {
+		t.Errorf("got:\n%s", &out)
 	}
 }
 
