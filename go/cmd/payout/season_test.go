@@ -2,6 +2,9 @@ package main
 
 import (
 	"errors"
+	"fmt"
+	"io"
+	"slices"
 	"strings"
 	"syscall"
 	"testing"
@@ -58,5 +61,39 @@ func TestTheAssociationsTotalDoesNotOverflow(t *testing.T) {
 	err := runSeason(&out, terms, season, changed(t, members, "[", "["+rich+strings.Replace(rich, "Nena", "Inday", 1)))
 	if err != nil || !strings.HasSuffix(out.String(), "Total to send: PHP 144000000000011875.13\n") {
 		t.Errorf("got error %v, and:\n%s", err, &out)
+	}
+}
+
+// Three members have every mix of payments that refuse nothing, one event, both, or the whole cover.
+func TestEachRefusalIsReportedInOrder(t *testing.T) {
+	slips := []struct {
+		first, last string
+		reports     []string
+	}{
+		{"2027-08-01", "2027-08-02", nil},
+		{"2027-11-22", "2027-11-23", []string{"event Amihan: "}},
+		{"2027-12-06", "2027-12-06", []string{"event December rains: "}},
+		{"2027-11-01", "2027-12-31", []string{"event Amihan: ", "event December rains: "}},
+		{"2026-11-01", "2026-11-02", []string{"the payment for Old"}},
+	}
+	for n := range len(slips) * len(slips) * len(slips) {
+		var records, want, got []string
+		for _, name := range []string{"Luz", "Ben", "Cora"} {
+			slip := slips[n%len(slips)]
+			n /= len(slips)
+			old := fmt.Sprintf(`[{"event": "Old", "days": {"first": %q, "last": %q}, "amount": 1}]`, slip.first, slip.last)
+			records = append(records, strings.NewReplacer("Luz", name, "[]", old).Replace(luz))
+			for _, report := range slip.reports {
+				want = append(want, name+": "+report)
+			}
+		}
+
+		list := changed(t, members, contents(t, members), "["+strings.Join(records, ",")+"]")
+		if err := runSeason(io.Discard, terms, season, list); err != nil {
+			got = strings.Split(err.Error(), "\n")
+		}
+		if !slices.EqualFunc(got, want, strings.HasPrefix) {
+			t.Fatalf("got reports %q, want %q", got, want)
+		}
 	}
 }
