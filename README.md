@@ -32,7 +32,8 @@ Luz, Tacloban: pay PHP 6000.00 (earned PHP 6000.00, cover left PHP 4000.00)
 ```
 
 With `-season` it prints each member's statement, and ends with the association's total to send. A
-cover that's refused is left out of that total and reported, and the exit status is then 1.
+cover that's refused is left out of that total and reported, and the exit status is then 1. An event
+that's refused in a statement is reported too, with its member, and also makes the status 1.
 
 ```sh
 go run ./cmd/payout -season ../examples/leyte.terms ../examples/season.json ../examples/members.json

@@ -11,3 +11,14 @@ go run ./cmd/payout ../examples/leyte.terms ../examples/amihan.json ../examples/
   diff cmd/payout/testdata/amihan.txt -
 go run ./cmd/payout -season ../examples/leyte.terms ../examples/season.json ../examples/members.json |
   diff cmd/payout/testdata/season.txt -
+
+# A refusal goes to standard error, with a status of 1.
+scratch=$(mktemp -d)
+trap 'rm -r "$scratch"' EXIT
+sed 's/August monsoon/Amihan/' ../examples/members.json >"$scratch/members.json"
+go build -o "$scratch/payout" ./cmd/payout
+status=0
+"$scratch/payout" -season ../examples/leyte.terms ../examples/season.json "$scratch/members.json" \
+  >/dev/null 2>"$scratch/errors" || status=$?
+test $status = 1
+grep -q '^Ben: event Amihan: ' "$scratch/errors"

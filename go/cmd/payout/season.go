@@ -34,6 +34,11 @@ func runSeason(out io.Writer, termsFile, seasonFile, membersFile string) error {
 			refusals = append(refusals, fmt.Errorf("%s: %w", m.Name, err))
 			continue
 		}
+		for _, entry := range statement.Entries {
+			if entry.Refusal != nil {
+				refusals = append(refusals, fmt.Errorf("%s: event %s: %w", m.Name, entry.Event, entry.Refusal))
+			}
+		}
 		printStatement(buffer, m, statement)
 		pesos.Add(&pesos, big.NewRat(int64(statement.Total), int64(typhoon.Peso)))
 	}
