@@ -2,13 +2,14 @@
 
 import time { Date }
 import /src/cover { Cover, CoverError, Payment }
+import /src/event { Event }
 import /src/leg { Kilometers }
 import /src/money { Amount }
-import /src/rain { Reading }
+import /src/rain { Rainfall, Reading }
 import /src/samples { declared, fix_at, leyte_terms, november_days, passes, readings, wet_from }
-import /src/season { NamedTrack, Season }
+import /src/season { DeclaredEvent, NamedTrack, Season }
 import /src/terms { Terms }
-import /typhoon { Settlement, Statement }
+import /typhoon { Settlement, Statement, settle }
 
 const leyte = Terms.compile(leyte_terms) catch e { panic("{e.message}") }
 
@@ -210,4 +211,68 @@ test "an overlooked run keeps its missing days, and is shorter if fewer days are
 
   late = Cover { ..member(), starts: Date { year: 2027, month: 12, day: 17 } }
   expect Statement(leyte, season, late).overlooked_lines() == ["31 to 31, 200.00 mm, 20.00%"]
+}
+
+// 460 mm fell across the border of A and B, which have each paid 2,000.
+test "paid events can be merged once all of their payments are listed under one id" {
+  rain = readings("Tacloban Airport", 17, [0, 0, 230, 230, 0, 0])
+  apart = Season([], rain, [declared("A", 17, 19), declared("B", 20, 22)])
+  before = Statement(leyte, apart, member())
+  expect before.payments == [paid("A", 17, 19, 2000), paid("B", 20, 22, 2000)]
+  expect before.overlooked_lines() == ["18 to 20, 460.00 mm, 75.00%"]
+
+  moved = Season([], rain, [declared("A", 17, 20), declared("B", 21, 22)])
+  merged = Season([], rain, [declared("A", 17, 22)])
+  alone = Event("A", november_days(17, 22), [], rain)
+  expect Statement(leyte, moved, member(before.payments)).entries[0].verdict is :refused(_)
+  expect Statement(leyte, merged, member(before.payments)).entries[0].verdict is :refused(_)
+  expect settle(leyte, alone, member(before.payments)) fails CoverError { .. }
+
+  zeros: List<Payment> = if each(false, true) {
+    [paid("A", 17, 19, 0), paid("A", 20, 22, 0)]
+  } else {
+    []
+  }
+
+  relisted = [paid("A", 17, 19, 2000), paid("A", 20, 22, 2000)] + zeros
+  after = Statement(leyte, merged, member(relisted))
+  for settlement in [after.settlement(0), settle(leyte, alone, member(relisted))] {
+    expect settlement.earned == 7500 and settlement.payout == 3500 and settlement.cover_left == 2500
+  }
+
+  expect after.total == 3500 and after.is_final()
+
+  recorded = member(relisted + after.payments)
+  expect Statement(leyte, merged, recorded).total == 0
+    and settle(leyte, alone, recorded).payout == 0
+}
+
+type Border = Int where 17 <= it <= 21
+type StormDay = Int where 17 <= it <= 22
+type Depth = Int where 0 <= it <= 5
+
+test "however paid events are merged, they're brought up to what the one event earns" (
+  border: Border,
+  depths: [Depth?; 6],
+  storm_days: [StormDay?; 2],
+  keeps_first: Bool,
+) {
+  rain = readings("Palo", 17, depths.map(depth => depth.map(n => Rainfall(50 * n))))
+  var storms = List<NamedTrack>()
+  var events: List<DeclaredEvent> = [declared("A", 17, border), declared("B", border + 1, 22)]
+  for day in storm_days.filter_map(day => day) {
+    name = "Storm {storms.size}"
+    storms.push(passes(name, day))
+    events[if day <= border { 0 } else { 1 }].storms.push(name)
+  }
+
+  before = Statement(leyte, Season(storms, rain, events), member())
+  zeros = events.map(event => Payment { event: event.id, days: event.days, amount: 0 })
+
+  id = if keeps_first { "A" } else { "B" }
+  merged = Season(storms, rain, [declared(id, 17, 22, events[0].storms + events[1].storms)])
+  relisted = (before.payments + zeros).map(payment => Payment { ..payment, event: id })
+  after = Statement(leyte, merged, member(relisted))
+  expect after.entries[0].verdict is :settled(_) and after.overlooked.is_empty()
+  expect before.total + after.total == max(before.total, Statement(leyte, merged, member()).total)
 }
