@@ -1,12 +1,7 @@
 # Notes
 
 ## Open questions
-- May rounding take a member past the cover? Each payout is to be rounded up, but rules 3 and 10 outrank
-  that. For now the last payout is exactly what's left, so it can need small change: with a step of 20,
-  a 100% tier on a cover of 7,500.50 earns 7,520 and pays 7,500.50.
-- May rounding take an event past what it earned? It would if the event's earlier payments aren't a
-  multiple of the step, as when the line is added during a season. For now rule 2 outranks it: with
-  1,500.10 recorded, an event that earns 1,520 pays 19.90, and not 20.
+None.
 
 ## Rules that must always hold
 1. A storm that passes close to my market between two recorded positions still counts, in any track
@@ -30,6 +25,10 @@
 14. Terms without that line pay me my tier's share to the centavo, and round nothing up.
 15. Valid input never crashes the service, however many calls run at once.
 16. My terms never lose a wait, a tier or a backup because its line ran into a name.
+17. Rounding never takes me past my cover, or an event past what it earned.
+18. Refusing faulty terms, tracks or members changes no other amount: whatever is accepted pays me exactly
+    what it would without those checks.
+19. Paid events that are merged as README.md says pay me what the merged event earns, less what both paid.
 
 ## Other rules
 - The association declares the events. It gives each an id and a run of days, and the wind and the
@@ -74,7 +73,8 @@
   that no event names; a blank or repeated id or storm's name; two events that share a day; or a storm
   that's unknown or named twice, even by one event.
 - A storm counts only for the event that names it, on that event's covered days. Tracks are never joined.
-- A payment doesn't list storms, so the service must not move a paid event's storm to another event.
+- A payment doesn't list storms, so the service must not move a paid event's storm to another event,
+  unless its payments move there too.
 - A storm trigger shows the storm with the largest share, then the nearest measurement, then the first
   that the event names. It names no storm if none was measured on a covered day.
 - A statement settles its events in date order, each against the payments as given. Its own earlier

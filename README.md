@@ -202,13 +202,28 @@ keeps these duties:
 
 1. **Declare the events and name their storms,** and redraw them when weather is overlooked. Give each
    storm once, with a track of its own, since one that's given under two names can pay twice.
-2. **Keep an event's id and its storms once it has paid,** even if it was settled alone. A payment
-   doesn't list storms, so one that's moved to another event can pay again in a later statement.
+2. **Keep an event's id and its storms once it has paid,** even if it was settled alone, unless it's
+   merged as below. A payment doesn't list storms, so one that's moved to another event in any other way
+   can pay again in a later statement.
 3. **Record the statement's `Payments`.** Read the payments, make the statement and record in one
    transaction for each member.
 4. **Keep a payment of zero with each event's latest days,** as above. A statement doesn't make those.
    Replace the zero when an event is redrawn, or its old days stay held once it has paid.
 5. **Make the season and its statements again** when readings arrive, or anything is corrected.
+
+### Merge events that have paid
+
+Weather may be overlooked because it fell across the border of two events. Once both have paid a member,
+moving that border is refused, and so is merging them with the payments left as they were. To merge them:
+
+1. **Keep one id,** and give it the days of both. Drop the other event.
+2. **Name the storms of both** in the event that's kept.
+3. **List every payment of both under that id, zeros too,** with its days and amount unchanged. Do that
+   for every member, even one whom only the other event paid.
+
+The merged event then pays what it earns, less what both have paid, alone or in a statement. Say that
+460 mm fell across A and B, which each paid 2,000 on a cover of 10,000. Merged as A, they earn 7,500,
+and pay the other 3,500.
 
 ## What's proved, and what's tested
 
@@ -287,6 +302,7 @@ Only tested:
 - That the gap or jump which a track's refusal gives is the earliest, and that a jump is reported last.
 - Which storm a finding shows when several meet the same tier, or none does.
 - Just which storms and runs are listed as overlooked, with their names, days, measurements and order.
+- That paid events which are merged as above are accepted, and pay just the difference.
 - That whole seasons and statements agree with plain models, which share no code with the library.
 - All of the Go code, and the generated C between it and Stet. Its tests pass up to 70,000 payments,
   hundreds of fixes, readings and triggers, long names and the largest amounts. They also compare
