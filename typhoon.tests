@@ -2,9 +2,9 @@ import ./src/cover { Payment }
 import ./src/event { EventError }
 import ./src/leg { Fix }
 import ./src/rain { Millimeters, Rainfall, Reading }
-import ./src/samples { fix_at, leyte_terms, november, november_days, readings }
-
-const leyte = Terms.compile(leyte_terms) catch e { panic("{e.message}") }
+import ./src/samples {
+  fix_at, leyte, leyte_terms, november, november_cover, november_days, paid, readings,
+}
 
 // It passes 30 km north of Tacloban on the 20th, which meets the 60% tier there.
 fn typhoon_track() -> List<Fix> {
@@ -15,67 +15,60 @@ fn amihan(track: [Fix], rain: [Rainfall?]) -> Event {
   Event("Amihan", november_days(19, 21), track, readings("Tacloban Airport", 19, rain))
 }
 
-fn member(payments: [Payment] = []) -> Cover {
-  Cover { market: "Tacloban", amount: 10_000, starts: november(1), payments }
-}
-
-fn paid(event: Str, first: Int, last: Int, amount: Amount) -> Payment {
-  Payment { event, days: november_days(first, last), amount }
-}
-
 test "wind and rain in one event pay only the higher tier" {
-  windier = settle(leyte, amihan(typhoon_track(), [100, 100, 100]), member())
+  windier = settle(leyte, amihan(typhoon_track(), [100, 100, 100]), november_cover())
   expect windier.payout == 6000 and windier.deciding == 0 and windier.cover_left == 4000
 
-  wetter = settle(leyte, amihan(typhoon_track(), [100, 300, 100]), member())
+  wetter = settle(leyte, amihan(typhoon_track(), [100, 300, 100]), november_cover())
   expect wetter.payout == 7500 and wetter.deciding == 1
 }
 
 test "the first trigger decides a tie" {
   tied = Terms.compile(leyte_terms.replace("75%", "60%"))
-  settlement = settle(tied, amihan(typhoon_track(), [100, 300, 100]), member())
+  settlement = settle(tied, amihan(typhoon_track(), [100, 300, 100]), november_cover())
   expect settlement.payout == 6000 and settlement.deciding == 0
 }
 
 test "each market is measured from its own place" {
   (market, payout) = each(("Tacloban", 6000), ("Ormoc", 2500), ("Maasin", 0))
-  settlement = settle(leyte, amihan(typhoon_track(), []), Cover { ..member(), market })
+  settlement = settle(leyte, amihan(typhoon_track(), []), Cover { ..november_cover(), market })
   expect settlement.payout == Amount(payout)
   expect (settlement.deciding is none) == (payout == 0)
 }
 
 test "the storm pays while the rain is undecided, and a late reading pays the difference once" {
-  early = settle(leyte, amihan(typhoon_track(), [100, none, 100]), member())
+  early = settle(leyte, amihan(typhoon_track(), [100, none, 100]), november_cover())
   expect early.payout == 6000 and early.undecided == 1500
 
   complete = amihan(typhoon_track(), [100, 300, 100])
   first = paid("Amihan", 19, 20, 6000)
-  late = settle(leyte, complete, member([first]))
+  late = settle(leyte, complete, november_cover([first]))
   expect late.payout == 1500 and late.earned == 7500 and late.undecided == 0
-  expect settle(leyte, complete, member([first, paid("Amihan", 19, 21, 1500)])).payout == 0
+  expect settle(leyte, complete, november_cover([first, paid("Amihan", 19, 21, 1500)])).payout == 0
 }
 
 test "a main gauge's late reading replaces its backup's, though nothing was undecided" {
   backup = readings("Palo", 19, [100, 100, 100])
-  early = settle(leyte, Event("Amihan", november_days(19, 21), [], backup), member())
+  early = settle(leyte, Event("Amihan", november_days(19, 21), [], backup), november_cover())
   expect early.payout == 4000 and early.undecided == 0
 
   (rain, earned, payout) = each((250, 7500, 3500), (0, 2000, 0))
   main = readings("Tacloban Airport", 20, [Rainfall(rain)])
   event = Event("Amihan", november_days(19, 21), [], backup + main)
-  late = settle(leyte, event, member([paid("Amihan", 19, 21, 4000)]))
+  late = settle(leyte, event, november_cover([paid("Amihan", 19, 21, 4000)]))
   expect late.earned == Amount(earned) and late.payout == Amount(payout)
 }
 
 test "the cover limits both the payout and what is undecided" {
-  settlement = settle(leyte, amihan(typhoon_track(), []), member([paid("Bagwis", 22, 25, 9999.99)]))
+  settlement =
+    settle(leyte, amihan(typhoon_track(), []), november_cover([paid("Bagwis", 22, 25, 9999.99)]))
   expect settlement.payout == 0.01 and settlement.earned == 6000
   expect settlement.undecided == 0 and settlement.cover_left == 0
 }
 
 test "each trigger has its own waiting period" {
   (joined, payout) = each((5, 7500), (6, 6000), (13, 6000), (14, 0), (30, 0))
-  cover = Cover { ..member(), starts: november(joined) }
+  cover = Cover { ..november_cover(), starts: november(joined) }
   expect settle(leyte, amihan(typhoon_track(), [100, 300, 100]), cover).payout == Amount(payout)
 }
 
@@ -85,28 +78,29 @@ fn refusal(cover: Cover, event: Event = amihan([], [])) -> Text {
 }
 
 test "a cover that can't be settled safely is refused" {
-  expect refusal(Cover { ..member(), market: "Cebu" }) == "the terms have no market called Cebu"
-  expect refusal(member([paid("A", 1, 2, 10_000), paid("B", 3, 4, 0.01)]))
+  expect refusal(Cover { ..november_cover(), market: "Cebu" })
+    == "the terms have no market called Cebu"
+  expect refusal(november_cover([paid("A", 1, 2, 10_000), paid("B", 3, 4, 0.01)]))
     == "the payments add up to more than the cover of 10000.00"
-  expect refusal(member([paid("Habagat", 15, 19, 2000)]))
+  expect refusal(november_cover([paid("Habagat", 15, 19, 2000)]))
     == "Amihan shares a day with Habagat (2027-11-15 to 2027-11-19), which was already paid"
-  expect refusal(member([paid("Amihan", 1, 2, 2000)]))
+  expect refusal(november_cover([paid("Amihan", 1, 2, 2000)]))
     == "Amihan was paid for other days (2027-11-01 to 2027-11-02), so this event needs its own id"
 
   var last_year = paid("Bagwis", 1, 2, 2000)
   last_year.days.first.year = 2026
   last_year.days.last.year = 2026
-  expect refusal(member([last_year]))
+  expect refusal(november_cover([last_year]))
     == "the payment for Bagwis (2026-11-01 to 2026-11-02) is from another season"
 }
 
 test "an event that paid nothing doesn't stand in another's way" {
-  expect refusal(member([paid("Habagat", 15, 19, 0)])) == "it was settled"
+  expect refusal(november_cover([paid("Habagat", 15, 19, 0)])) == "it was settled"
 }
 
 test "rain that a paid event was extended over isn't paid again under another id" {
   payments = [paid("Amihan", 19, 20, 6000), paid("Amihan", 19, 23, 0)]
-  cover = member(if each(false, true) { payments.reversed() } else { payments })
+  cover = november_cover(if each(false, true) { payments.reversed() } else { payments })
 
   rain = readings("Tacloban Airport", 19, [0, 0, 100, 100, 100, 100, 100, 100])
   expect refusal(cover, Event("Rains", november_days(21, 23), [], rain))
@@ -115,19 +109,22 @@ test "rain that a paid event was extended over isn't paid again under another id
   extended = settle(leyte, Event("Amihan", november_days(19, 23), [], rain), cover)
   expect extended.earned == 4000 and extended.payout == 0
   with_wind = Event("Amihan", november_days(19, 23), typhoon_track(), rain)
-  expect settle(leyte, with_wind, member(payments[..1])).payout == 0
+  expect settle(leyte, with_wind, november_cover(payments[..1])).payout == 0
   expect settle(leyte, Event("Rains", november_days(24, 26), [], rain), cover).payout == 4000
 }
 
 test "an id with only zeros holds no days, though another id has paid" {
-  cover = member([paid("Amihan", 19, 20, 6000), paid("Habagat", 21, 23, 0)])
+  cover = november_cover([paid("Amihan", 19, 20, 6000), paid("Habagat", 21, 23, 0)])
   rain = readings("Tacloban Airport", 21, [100, 100, 100])
   expect settle(leyte, Event("Rains", november_days(21, 23), [], rain), cover).payout == 4000
 }
 
 test "a paid event can't be extended over days that another has paid for" {
-  cover =
-    member([paid("Amihan", 19, 20, 6000), paid("Amihan", 19, 23, 0), paid("Rains", 21, 23, 4000)])
+  cover = november_cover([
+    paid("Amihan", 19, 20, 6000),
+    paid("Amihan", 19, 23, 0),
+    paid("Rains", 21, 23, 4000),
+  ])
   expect refusal(cover, Event("Amihan", november_days(19, 23), typhoon_track(), []))
     == "Amihan shares a day with Rains (2027-11-21 to 2027-11-23), which was already paid"
 }
@@ -136,15 +133,15 @@ test "days that are cut from a paid event stay held while a payment lists them" 
   rains = Event("Rains", november_days(21, 23), [], [])
   cut = paid("Amihan", 19, 20, 0)
   held = "Rains shares a day with Amihan (2027-11-19 to 2027-11-23), which was already paid"
-  expect refusal(member([paid("Amihan", 19, 23, 6000), cut]), rains) == held
+  expect refusal(november_cover([paid("Amihan", 19, 23, 6000), cut]), rains) == held
 
   first = paid("Amihan", 19, 20, 6000)
-  expect refusal(member([first, paid("Amihan", 19, 23, 0), cut]), rains) == held
-  expect refusal(member([first, cut]), rains) == "it was settled"
+  expect refusal(november_cover([first, paid("Amihan", 19, 23, 0), cut]), rains) == held
+  expect refusal(november_cover([first, cut]), rains) == "it was settled"
 }
 
 fn rained(last: Int, rain: [Reading], payments: [Payment] = []) -> Settlement {
-  settle(leyte, Event("Rains", november_days(19, last), [], rain), member(payments))
+  settle(leyte, Event("Rains", november_days(19, last), [], rain), november_cover(payments))
 }
 
 fn Settlement.rain_evidence(self) -> (Millimeters, List<Reading>)? {
@@ -184,20 +181,20 @@ test "missing days don't bring two readings into one run" {
 }
 
 test "a member who is covered for a missing day is paid as one who was still waiting is" {
-  cover = Cover { ..member(), starts: november(each(1, 6)) }
+  cover = Cover { ..november_cover(), starts: november(each(1, 6)) }
   settlement = settle(leyte, amihan([], [none, 500, 0]), cover)
   expect settlement.payout == 7500 and settlement.undecided == 0
 }
 
 test "a misspelled main gauge is taken for one that missed its days" {
   rain = readings("Tacloban airport", 19, [200, 200, 200]) + readings("Palo", 19, [1, 1, 1])
-  settlement = settle(leyte, Event("Amihan", november_days(19, 21), [], rain), member())
+  settlement = settle(leyte, Event("Amihan", november_days(19, 21), [], rain), november_cover())
   expect settlement.payout == 0 and settlement.undecided == 0
 }
 
 test "a pass counts between fixes that are exactly 24 hours apart" {
   track = [fix_at(20, 0, 868, 1274, 150), fix_at(21, 0, 568, 1274, 130)]
-  settlement = settle(leyte, Event("Amihan", november_days(19, 22), track, []), member())
+  settlement = settle(leyte, Event("Amihan", november_days(19, 22), track, []), november_cover())
   expect settlement.payout == 6000
   expect settlement.findings[0].outcome.measurement is some(:storm(seen)) and seen.distance == 30
 }
@@ -211,7 +208,7 @@ test "two storms in one track are refused, rather than joined by a line that pay
 fn dry_payout(track: [Fix]) -> Amount? {
   rain = readings("Tacloban Airport", 19, [0, 0, 0, 0])
   event = Event("Amihan", november_days(19, 22), track, rain) catch _ { return none }
-  settle(leyte, event, member()).payout
+  settle(leyte, event, november_cover()).payout
 }
 
 test "one bad position is refused, rather than joined by a line that pays" {

@@ -2,9 +2,12 @@
 
 import time { Date }
 import ./calendar { Days }
+import ./cover { Cover, Payment }
 import ./leg { Coordinate, Fix, Point, Wind }
+import ./money { Amount }
 import ./rain { Rainfall, Reading }
 import ./season { DeclaredEvent, NamedTrack }
+import ./terms { Terms }
 
 pub fn november(day: Int) -> Date { Date.of(2027, 11, day) else panic("November has 30 days") }
 
@@ -36,6 +39,7 @@ pub fn wet_from(first: Int, amounts: [Rainfall?]) -> List<Reading> {
 }
 
 pub const leyte_terms: Str = embed "../examples/leyte.terms"
+pub const leyte = Terms.compile(leyte_terms) catch e { panic("{e.message}") }
 
 // The example, with this put in under the season, as line 3.
 pub fn leyte_with(line: Str) -> Text {
@@ -49,4 +53,18 @@ pub fn passes(name: Str, day: Int) -> NamedTrack {
 
 pub fn declared(id: Str, first: Int, last: Int, storms: [Text] = []) -> DeclaredEvent {
   DeclaredEvent { id, days: november_days(first, last), storms }
+}
+
+// A Tacloban cover that starts with the season, so its waits are long over by November.
+pub fn june_cover(payments: [Payment] = [], amount: Amount = 10_000) -> Cover {
+  Cover { market: "Tacloban", amount, starts: Date { year: 2027, month: 6, day: 1 }, payments }
+}
+
+// One that starts on 1 November, so storms count from the 8th, and rain from the 15th.
+pub fn november_cover(payments: [Payment] = []) -> Cover {
+  Cover { ..june_cover(payments), starts: november(1) }
+}
+
+pub fn paid(event: Str, first: Int, last: Int, amount: Amount) -> Payment {
+  Payment { event, days: november_days(first, last), amount }
 }

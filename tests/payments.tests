@@ -1,14 +1,14 @@
 // Tries generated lists of payments against a plain model of which days they hold. There are few
 // ids and days, so that they often meet.
 
-import /src/cover { Cover, CoverError, Payment }
+import /src/cover { CoverError }
 import /src/event { Event }
-import /src/samples { leyte_terms, november, november_days, readings }
+import /src/samples { leyte_terms, november_cover, november_days, paid, readings }
 import /src/terms { Terms }
 import /typhoon { Settlement, settle }
 
 // The season ends on the 25th, so that some days are outside it.
-const leyte = Terms.compile(leyte_terms.replace("2027-12-31", "2027-11-25")) catch e {
+const short_season = Terms.compile(leyte_terms.replace("2027-12-31", "2027-11-25")) catch e {
   panic("{e.message}")
 }
 
@@ -25,14 +25,11 @@ fn Listing.event(self) -> Event {
 
 // Returns none if the cover is refused.
 fn settled(event: Listing, entries: [(Listing, Bool)]) -> Settlement? {
-  payments = entries.map(((listing, is_paid)) => Payment {
-    event: listing.id.name,
-    days: november_days(listing.first, listing.last()),
-    amount: if is_paid { 0.01 } else { 0 },
+  payments = entries.map(((listing, is_paid)) => {
+    paid(listing.id.name, listing.first, listing.last(), if is_paid { 0.01 } else { 0 })
   })
 
-  cover = Cover { market: "Tacloban", amount: 10_000, starts: november(1), payments }
-  settle(leyte, event.event(), cover) catch CoverError(_) { return none }
+  settle(short_season, event.event(), november_cover(payments)) catch CoverError(_) { return none }
 }
 
 fn is_held(day: Int, id: Id, entries: [(Listing, Bool)]) -> Bool {

@@ -1,11 +1,12 @@
 // Payouts under a `round up` line, for a cover of 7,500.50 in Tacloban.
 
-import time { Date }
 import /src/cover { Cover, Payment }
 import /src/event { Event }
 import /src/money { Amount }
 import /src/rain { Rainfall }
-import /src/samples { declared, leyte_terms, leyte_with, november_days, passes, wet_from }
+import /src/samples {
+  declared, june_cover, leyte, leyte_with, november_days, paid, passes, wet_from,
+}
 import /src/season { Season }
 import /src/terms { Terms }
 import /typhoon { Settlement, Statement, settle }
@@ -14,12 +15,10 @@ fn in_steps_of(step: Str) -> Terms { Terms.compile(leyte_with("round up to {step
 
 const twenties = in_steps_of("20 pesos") catch e { panic("{e.message}") }
 
-fn member(payments: [Payment] = [], amount: Amount = 7500.50) -> Cover {
-  Cover { market: "Tacloban", amount, starts: Date { year: 2027, month: 6, day: 1 }, payments }
-}
+fn odd_cover(payments: [Payment] = []) -> Cover { june_cover(payments, 7500.50) }
 
-fn paid_a(amount: Amount) -> Payment { Payment { event: "A", days: november_days(5, 8), amount } }
-fn paid_b(amount: Amount) -> Payment { Payment { event: "B", days: november_days(19, 22), amount } }
+fn paid_a(amount: Amount) -> Payment { paid("A", 5, 8, amount) }
+fn paid_b(amount: Amount) -> Payment { paid("B", 19, 22, amount) }
 
 // Settles A with this rain from the 5th, and expects a statement to say the same.
 fn settle_a(amounts: [Rainfall?], cover: Cover, terms: Terms = twenties) -> Settlement {
@@ -33,38 +32,38 @@ fn settle_a(amounts: [Rainfall?], cover: Cover, terms: Terms = twenties) -> Sett
 }
 
 test "an event earns a multiple of the step, and pays it once" {
-  first = settle_a([70, 70, 70], member())
+  first = settle_a([70, 70, 70], odd_cover())
   expect first.findings[1].outcome.share() == 20
   expect first.earned == 1520 and first.payout == 1520 and first.cover_left == 5980.50
-  expect settle_a([70, 70, 70], member([paid_a(1520)])).payout == 0
+  expect settle_a([70, 70, 70], odd_cover([paid_a(1520)])).payout == 0
 }
 
 test "the terms give the step, and without one nothing is rounded up" {
-  expect settle_a([70, 70, 70], member(), in_steps_of("1 peso")).payout == 1501
-  expect settle_a([70, 70, 70], member(), in_steps_of("1000 pesos")).payout == 2000
-  expect settle_a([70, 70, 70], member(), Terms.compile(leyte_terms)).payout == 1500.10
+  expect settle_a([70, 70, 70], odd_cover(), in_steps_of("1 peso")).payout == 1501
+  expect settle_a([70, 70, 70], odd_cover(), in_steps_of("1000 pesos")).payout == 2000
+  expect settle_a([70, 70, 70], odd_cover(), leyte).payout == 1500.10
 }
 
 test "a multiple stays as it is, and so does zero, once worked out to the centavo" {
-  expect settle_a([70, 70, 70], member(amount: 10_000)).payout == 2000
-  expect settle_a([70, 70, 70], member(amount: 10_000.04)).payout == 2000
-  expect settle_a([70, 70, 70], member(amount: 10_000.05)).payout == 2020
+  expect settle_a([70, 70, 70], june_cover(amount: 10_000)).payout == 2000
+  expect settle_a([70, 70, 70], june_cover(amount: 10_000.04)).payout == 2000
+  expect settle_a([70, 70, 70], june_cover(amount: 10_000.05)).payout == 2020
 
-  dry = settle_a([], member())
+  dry = settle_a([], odd_cover())
   expect dry.earned == 0 and dry.payout == 0
 }
 
 test "a correction pays the difference between the rounded amounts" {
-  corrected = settle_a([110, 110, 110], member([paid_a(1520)]))
+  corrected = settle_a([110, 110, 110], odd_cover([paid_a(1520)]))
   expect corrected.findings[1].outcome.share() == 40
   expect corrected.earned == 3020 and corrected.payout == 1500 and corrected.cover_left == 4480.50
 }
 
 test "what's undecided is what a late reading then pays" {
-  early = settle_a([70, 70, 70, none], member())
+  early = settle_a([70, 70, 70, none], odd_cover())
   expect early.payout == 1520 and early.undecided == 4120
 
-  late = settle_a([70, 70, 70, 320], member([paid_a(1520)]))
+  late = settle_a([70, 70, 70, 320], odd_cover([paid_a(1520)]))
   expect late.findings[1].outcome.share() == 75
   expect late.earned == 5640 and late.payout == 4120
   expect late.cover_left == 1860.50 and late.undecided == 0
@@ -77,31 +76,31 @@ fn rain_then_wind(amounts: [Rainfall?]) -> Season {
 
 test "a statement pays and records each event's rounded amount, once" {
   season = rain_then_wind([70, 70, 70])
-  first = Statement(twenties, season, member())
+  first = Statement(twenties, season, odd_cover())
   expect first.entries.map(entry => entry.payout()) == [1520, 4520]
   expect first.payments == [paid_a(1520), paid_b(4520)]
   expect first.total == 6040 and first.cover_left == 1460.50
-  expect Statement(twenties, season, member(first.payments)).total == 0
+  expect Statement(twenties, season, odd_cover(first.payments)).total == 0
 }
 
 test "rounding never takes a member past the cover" {
   whole = Terms.compile(leyte_with("round up to 20 pesos").replace("75%", "100%"))
-  top = settle_a([450], member(), whole)
+  top = settle_a([450], odd_cover(), whole)
   expect top.earned == 7520 and top.payout == 7500.50 and top.cover_left == 0
 
-  after_b = settle_a([110, 110, 110], member([paid_b(4520)]))
+  after_b = settle_a([110, 110, 110], odd_cover([paid_b(4520)]))
   expect after_b.earned == 3020 and after_b.payout == 2980.50 and after_b.cover_left == 0
-  expect settle_a([70, 70, 70, none], member([paid_b(4520)])).undecided == 1460.50
+  expect settle_a([70, 70, 70, none], odd_cover([paid_b(4520)])).undecided == 1460.50
 
-  statement = Statement(twenties, rain_then_wind([450]), member())
+  statement = Statement(twenties, rain_then_wind([450]), odd_cover())
   expect statement.payments == [paid_a(5640), paid_b(1860.50)] and statement.total == 7500.50
-  expect Statement(twenties, rain_then_wind([450]), member(statement.payments)).total == 0
+  expect Statement(twenties, rain_then_wind([450]), odd_cover(statement.payments)).total == 0
 }
 
 test "an event that was paid to the centavo is brought up to what it earns, and no further" {
   before = paid_a(1500.10)
-  expect settle_a([70, 70, 70], member([before])).payout == 19.90
-  expect settle_a([70, 70, 70], member([before, paid_a(19.90)])).payout == 0
-  expect settle_a([110, 110, 110], member([before])).payout == 1519.90
-  expect settle_a([70, 70, 70], member([paid_a(1550)])).payout == 0
+  expect settle_a([70, 70, 70], odd_cover([before])).payout == 19.90
+  expect settle_a([70, 70, 70], odd_cover([before, paid_a(19.90)])).payout == 0
+  expect settle_a([110, 110, 110], odd_cover([before])).payout == 1519.90
+  expect settle_a([70, 70, 70], odd_cover([paid_a(1550)])).payout == 0
 }
