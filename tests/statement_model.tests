@@ -273,21 +273,28 @@ fn Statement.lines(self) -> List<Text> {
   lines
 }
 
+// Expects the world's statement to say what the model does, to stay within the cover, and to pay
+// nothing once it's recorded. Returns its total, or none if the cover was rightly refused.
+fn World.checked_total(self, terms: Terms, season: Season) -> Pesos? {
+  var cover = @cover()
+  if @is_wholly_refused() {
+    expect Statement(terms, season, cover) fails CoverError { .. }
+    return none
+  }
+
+  statement = Statement(terms, season, cover)
+  expect statement.lines() == @lines()
+  cover.payments += statement.payments
+  expect cover.payments.sum(payment => payment.amount.units) <= @amount
+  expect Statement(terms, season, cover).total == 0
+  statement.total
+}
+
 test "a statement says what the model does, and pays nothing once it's recorded" (seed: u64) {
   var rng = random.new(seed)
   for _ in 0..10 {
     world = World.draw(edit rng)
-    season = world.season(edit rng)
-    var cover = world.cover()
-    if world.is_wholly_refused() {
-      expect Statement(plaza, season, cover) fails CoverError { .. }
-      continue
-    }
-
-    statement = Statement(plaza, season, cover)
-    expect statement.lines() == world.lines()
-    cover.payments += statement.payments
-    expect Statement(plaza, season, cover).total == 0
+    _ = world.checked_total(plaza, world.season(edit rng))
   }
 }
 
@@ -298,19 +305,8 @@ test "a rounded statement says what the model does, and is between the plain one
   for _ in 0..10 {
     pesos = 1 + rng.below(if rng.below(4) == 0 { 1000 } else { 50 })
     world = World { ..World.draw(edit rng), step: 100 * pesos }
-    terms = rounding_plaza(pesos)
     season = world.season(edit rng)
-    var cover = world.cover()
-    if world.is_wholly_refused() {
-      expect Statement(terms, season, cover) fails CoverError { .. }
-      continue
-    }
-
-    statement = Statement(terms, season, cover)
-    expect statement.lines() == world.lines()
-    expect statement.total >= Statement(plaza, season, cover).total
-    cover.payments += statement.payments
-    expect cover.payments.sum(payment => payment.amount.units) <= world.amount
-    expect Statement(terms, season, cover).total == 0
+    total = world.checked_total(rounding_plaza(pesos), season) else continue
+    expect total >= Statement(plaza, season, world.cover()).total
   }
 }

@@ -1,5 +1,5 @@
-// Plays generated seasons through the library and through a plain model, which shares no code with
-// it. The model counts days of November, whole kilometers and millimeters, and centavos.
+// Settles generated events one at a time, by the library and by a plain model, which shares no code
+// with it. The model counts days of November, whole kilometers and millimeters, and centavos.
 
 import /src/cover { Cover, Payment }
 import /src/event { Event }
@@ -109,7 +109,11 @@ fn Report.percents(self, joined: Int) -> (Int, Int) {
   (earned, max(earned, if long_has_gap { 45 } else if short_has_gap { 10 } else { 0 }))
 }
 
-test "a season pays what the model does" (reports: List<Report>, amount: Centavos, late: Level) {
+test "events that are settled alone pay what the model does" (
+  reports: List<Report>,
+  amount: Centavos,
+  late: Level,
+) {
   terms = Terms.compile(text)
   joined = 1 + late
   var cover = Cover {
