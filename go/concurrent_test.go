@@ -5,25 +5,11 @@ import (
 	"math/rand/v2"
 	"runtime"
 	"runtime/debug"
-	"sync"
 	"testing"
 	"time"
 )
 
 // What these tests look for ends the whole process, with a fatal error of Go's runtime.
-
-// together runs this many goroutines, and waits for them.
-func together(count int, work func(n int)) {
-	var group sync.WaitGroup
-	for n := range count {
-		group.Add(1)
-		go func() {
-			defer group.Done()
-			work(n)
-		}()
-	}
-	group.Wait()
-}
 
 func TestGoroutinesEachMakeSeasonsAndStatements(t *testing.T) {
 	defer debug.SetGCPercent(debug.SetGCPercent(10)) // It's the collector that finds a bad pointer.
@@ -60,7 +46,7 @@ func TestAnyMixOfCallsGivesTheSameAnswers(t *testing.T) {
 		func() any { return refusal(NewSeason(nil, []Reading{{}}, nil)) },
 	}
 	waiting := Cover{Market: "Maasin", Amount: Peso, Starts: november(30)}
-	for _, cover := range []Cover{founder(), founder(Payment{"Old", amihanDays, Peso}), waiting, {}} {
+	for _, cover := range []Cover{juneCover(), juneCover(Payment{"Old", amihanDays, Peso}), waiting, {}} {
 		calls = append(calls,
 			func() any { return answer(terms.Settle(event, cover)) },
 			func() any { return answer(terms.Settle(amihan(nil), cover)) },

@@ -12,7 +12,7 @@ import (
 // tests use long lists and names, and numbers whose last digit matters.
 
 func TestEveryFixArrives(t *testing.T) {
-	terms := seasonTerms("storm trigger Wind\npay 12.34% within 5000 km at 400 km/h")
+	terms := plazaTerms("storm trigger Wind\npay 12.34% within 5000 km at 400 km/h")
 	start := time.Date(2027, time.June, 1, 0, 0, 1, 0, PhilippineTime)
 	far := make([]Fix, 300)
 	for i := range far {
@@ -50,7 +50,7 @@ func TestEveryReadingArrivesAndComesBack(t *testing.T) {
 		want.Days = append(want.Days, used)
 	}
 
-	terms := seasonTerms("rain trigger Year\ntotal 366 days\npay 1% at 1 mm")
+	terms := plazaTerms("rain trigger Year\ntotal 366 days\npay 1% at 1 mm")
 	event := must(NewEvent("Habagat", seasonDays(0, 365), nil, rain))
 	expectEqual(t, must(terms.Settle(event, plazaCover(Peso))).Findings[0].Rain, &want)
 }
@@ -79,7 +79,7 @@ func TestEveryFindingAndMissingDayComesBack(t *testing.T) {
 	}
 
 	event := must(NewEvent("Habagat", seasonDays(0, count), nil, []Reading{reading}))
-	got := must(seasonTerms(triggers).Settle(event, plazaCover(Peso)))
+	got := must(plazaTerms(triggers).Settle(event, plazaCover(Peso)))
 	if len(got.Findings) != count {
 		t.Fatalf("got %d findings, want %d", len(got.Findings), count)
 	}
@@ -94,7 +94,7 @@ func TestNamesAreMatchedExactly(t *testing.T) {
 	terms := must(Compile(strings.NewReplacer("Tacloban Airport", name, "Tacloban", name).Replace(leyteText())))
 	day := Days{november(20), november(20)}
 	settle := func(market, gauge string, payments ...Payment) (Settlement, error) {
-		cover := vendor(payments...)
+		cover := novemberCover(payments...)
 		cover.Market = market
 		return terms.Settle(must(NewEvent(name, day, nil, []Reading{{gauge, day.First, 200 * Millimeter}})), cover)
 	}

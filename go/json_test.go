@@ -6,58 +6,46 @@ import (
 	"testing"
 )
 
-func decode[T any](text string) (value T, err error) {
-	err = json.Unmarshal([]byte(text), &value)
-	return value, err
-}
-
-func encode(value any) string { return string(must(json.Marshal(value))) }
-
-func refusal[T any](text string) error {
-	_, err := decode[T](text)
-	return err
-}
-
 func TestJSONKeepsEveryCentavo(t *testing.T) {
 	expectEqual(t, must(decode[Money]("92233720368547758.07")), 1<<63-1)
 	expectEqual(t, must(decode[Money]("0.29")), 29*Centavo)
-	expectError[error](t, refusal[Money]("92233720368547758.08"), "too large")
-	expectError[error](t, refusal[Money]("0.295"), "steps of 0.01")
+	expectError[error](t, decodeError[Money]("92233720368547758.08"), "too large")
+	expectError[error](t, decodeError[Money]("0.295"), "steps of 0.01")
 }
 
 func TestRecordsReadBack(t *testing.T) {
 	expectEqual(t, encode(amihanRain[1]), `{"gauge":"Palo","day":"2027-11-20","rain_mm":300.25}`)
-	for _, cover := range []Cover{vendor(), vendor(Payment{"Amihan", amihanDays, 1234_56})} {
+	for _, cover := range []Cover{novemberCover(), novemberCover(Payment{"Amihan", amihanDays, 1234_56})} {
 		expectEqual(t, must(decode[Cover](encode(cover))), cover)
 	}
 
-	saved := encode(must(leyte().Settle(amihan(amihanRain), vendor())))
+	saved := encode(must(leyte().Settle(amihan(amihanRain), novemberCover())))
 	expectEqual(t, encode(must(decode[Settlement](saved))), saved)
 }
 
 func TestAnAbsentValueIsNotZero(t *testing.T) {
-	expectError[error](t, refusal[Reading](`{"gauge":"Palo","day":"2027-11-20"}`), `"rain_mm" is missing`)
-	expectError[error](t, refusal[Reading](`{"gauge":"Palo","rain_mm":null}`), "null isn't a number")
-	expectError[error](t, refusal[Fix](`{"east_km":1,"north_km":2}`), `"wind_kph" is missing`)
-	expectError[error](t, refusal[Cover](`{"amount":1,"payment":[]}`), `"payments" is missing`)
-	expectError[error](t, refusal[Payment](`{"event":"Amihan"}`), `"amount" is missing`)
+	expectError[error](t, decodeError[Reading](`{"gauge":"Palo","day":"2027-11-20"}`), `"rain_mm" is missing`)
+	expectError[error](t, decodeError[Reading](`{"gauge":"Palo","rain_mm":null}`), "null isn't a number")
+	expectError[error](t, decodeError[Fix](`{"east_km":1,"north_km":2}`), `"wind_kph" is missing`)
+	expectError[error](t, decodeError[Cover](`{"amount":1,"payment":[]}`), `"payments" is missing`)
+	expectError[error](t, decodeError[Payment](`{"event":"Amihan"}`), `"amount" is missing`)
 }
 
 func TestARepeatedKeyDoesNotHideAPayment(t *testing.T) {
-	paid := encode(vendor(Payment{"Habagat", amihanDays, 10_000 * Peso}))
+	paid := encode(novemberCover(Payment{"Habagat", amihanDays, 10_000 * Peso}))
 	merged := strings.TrimSuffix(paid, "}") + `,"payments":[]}`
-	expectError[error](t, refusal[Cover](merged), `"payments" is repeated`)
+	expectError[error](t, decodeError[Cover](merged), `"payments" is repeated`)
 }
 
 func TestAReadingKeepsItsGauge(t *testing.T) {
 	for gauge, want := range map[string]string{"null": `"gauge" is null`, "\"Para\xf1aque\"": "UTF-8"} {
-		expectError[error](t, refusal[Reading](`{"gauge":`+gauge+`,"day":"2027-11-20","rain_mm":500}`), want)
+		expectError[error](t, decodeError[Reading](`{"gauge":`+gauge+`,"day":"2027-11-20","rain_mm":500}`), want)
 	}
 }
 
 // A service that reads its members in a loop may use one variable for all of them.
 func TestACoverTakesNothingFromTheOneBefore(t *testing.T) {
-	paid := func(amount Money) Cover { return vendor(Payment{"Amihan", amihanDays, amount}) }
+	paid := func(amount Money) Cover { return novemberCover(Payment{"Amihan", amihanDays, amount}) }
 	cover := paid(6000 * Peso)
 	first := cover
 	expectEqual(t, json.Unmarshal([]byte(encode(paid(Peso))), &cover), nil)
@@ -71,7 +59,7 @@ func TestAnEventMayHaveNoStormAndOtherKeys(t *testing.T) {
 	const start = `{"source": "a feed", "ID": "Habagat", "days": {"first": "2027-11-20", "last": "2027-11-20"},
 		"rain": [{"gauge": "Palo", "day": "2027-11-20", "rain_mm": 200, "checked": null}], "track": `
 	for _, end := range []string{"[]}", "null}\n"} {
-		expectEqual(t, must(leyte().Settle(must(ParseEvent([]byte(start+end))), vendor())).Payout, 2000*Peso)
+		expectEqual(t, must(leyte().Settle(must(ParseEvent([]byte(start+end))), novemberCover())).Payout, 2000*Peso)
 	}
 	for _, text := range []string{start + "[]", start + "[]} {}", start + "[null]}", "", "null", "[]"} {
 		_, err := ParseEvent([]byte(text))
@@ -84,8 +72,8 @@ func seasonJSON(storms []Storm, rain []Reading, events []DeclaredEvent) string {
 }
 
 func TestASeasonAndItsStatementReadBack(t *testing.T) {
-	want := must(leyte().Statement(must(NewSeason(heavySeason())), founder()))
-	got := must(leyte().Statement(must(ParseSeason([]byte(seasonJSON(heavySeason())))), founder()))
+	want := must(leyte().Statement(must(NewSeason(heavySeason())), juneCover()))
+	got := must(leyte().Statement(must(ParseSeason([]byte(seasonJSON(heavySeason())))), juneCover()))
 	expectEqual(t, got, want)
 	expectEqual(t, encode(must(decode[Statement](encode(got)))), encode(want))
 	must(ParseSeason([]byte(seasonJSON(nil, nil, nil))))

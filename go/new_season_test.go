@@ -6,18 +6,6 @@ import (
 	"time"
 )
 
-// passes returns a storm that is 30 km north of Tacloban at noon, which meets the 60% tier there.
-func passes(name string, day int) Storm {
-	return Storm{name, []Fix{
-		{hour(day, 6), 868 * Kilometer, 1274 * Kilometer, 150 * KPH},
-		{hour(day, 18), 568 * Kilometer, 1274 * Kilometer, 130 * KPH},
-	}}
-}
-
-func declared(id string, first, last int, storms ...string) DeclaredEvent {
-	return DeclaredEvent{id, Days{november(first), november(last)}, storms}
-}
-
 func TestBadSeasonsAreRefused(t *testing.T) {
 	refused := func(storms []Storm, events ...DeclaredEvent) error {
 		_, err := NewSeason(storms, nil, events)

@@ -9,17 +9,6 @@ import (
 	"time"
 )
 
-// expectStopped wants a StoppedError that has each of these parts, and nothing of the source code.
-func expectStopped(t *testing.T, err error, parts ...string) {
-	t.Helper()
-	for _, part := range parts {
-		expectError[*StoppedError](t, err, part)
-	}
-	if err != nil && strings.Contains(err.Error(), ".stet") {
-		t.Errorf("%q names a source file", err)
-	}
-}
-
 func TestARefusalSaysWhichRecordIsWrong(t *testing.T) {
 	_, err := NewEvent("Amihan", amihanDays, nil, []Reading{{"Guiuan", november(19), 9999 * Millimeter}})
 	expectStopped(t, err, "Guiuan", "2027-11-19", "9999 mm", "0 to 5000 mm")
@@ -27,7 +16,7 @@ func TestARefusalSaysWhichRecordIsWrong(t *testing.T) {
 	expectStopped(t, err, "2027-11-20T06:00:00+08:00", "999 km/h", "0 to 500 km/h")
 	_, err = NewEvent("Amihan", Days{november(22), november(19)}, nil, nil)
 	expectStopped(t, err, "2027-11-22", "2027-11-19")
-	_, err = leyte().Settle(amihan(nil), vendor(Payment{"Amihan", amihanDays, -Peso}))
+	_, err = leyte().Settle(amihan(nil), novemberCover(Payment{"Amihan", amihanDays, -Peso}))
 	expectStopped(t, err, "Amihan", "-1.00")
 }
 
@@ -56,7 +45,7 @@ func atTheLimits() *records {
 		Days:  amihanDays,
 		Track: track,
 		Rain:  []Reading{{"Palo", first, 0}, {"Guiuan", last, 5000 * Millimeter}, {"Santo Niño", leap, 1}, {"Dulag", november(19), 1}},
-		Cover: vendor(
+		Cover: novemberCover(
 			Payment{"Bagwis", Days{first, last}, 0},
 			Payment{"Habagat", Days{leap, leap}, 0},
 			Payment{"Rains", Days{november(2), november(3)}, Peso},
@@ -164,6 +153,6 @@ func TestAValueThatJSONRefusesIsNamedWithItsRecord(t *testing.T) {
 		}
 	}
 	for good, record := range map[string]string{"2027-11-01": "Tacloban", "2027-11-03": "Rains"} {
-		expectError[*time.ParseError](t, refusal[Cover](strings.Replace(encode(r.Cover), good, "2027-11-31", 1)), record)
+		expectError[*time.ParseError](t, decodeError[Cover](strings.Replace(encode(r.Cover), good, "2027-11-31", 1)), record)
 	}
 }

@@ -6,13 +6,8 @@ import (
 	"testing"
 )
 
-// leyteWith is the sample terms, with this put in under the season, as line 3.
-func leyteWith(line string) string {
-	return strings.Replace(leyteText(), "2027-12-31\n", "2027-12-31\n  "+line+"\n", 1)
-}
-
 func TestPayoutsAreRoundedUpWithinTheCover(t *testing.T) {
-	terms, cover := must(Compile(leyteWith("round up to 20 pesos"))), founder()
+	terms, cover := must(Compile(leyteWith("round up to 20 pesos"))), juneCover()
 	cover.Amount = 7500_50
 	expectEqual(t, must(terms.Settle(amihan(nil), cover)).Payout, 4520*Peso)
 
@@ -24,7 +19,7 @@ func TestPayoutsAreRoundedUpWithinTheCover(t *testing.T) {
 
 func TestTheLargestCoverIsSettledWithRounding(t *testing.T) {
 	text := strings.Replace(leyteWith("round up to 1000 pesos"), "75%", "100%", 1)
-	cover := founder()
+	cover := juneCover()
 	cover.Amount = math.MaxInt64 - Centavo
 	flood := amihan([]Reading{{"Palo", november(20), 450 * Millimeter}})
 	got := must(must(Compile(text)).Settle(flood, cover))

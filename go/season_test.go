@@ -7,42 +7,10 @@ import (
 	"math/rand/v2"
 	"strings"
 	"testing"
-	"time"
 )
 
 // The proofs are about the payments that reach the library. These tests are about those that the
 // service passed to Settle.
-
-// seasonDay counts from the first day of seasonTerms, and runs over a new year and a leap day.
-func seasonDay(n int) Date {
-	year, month, day := time.Date(2027, time.June, 1+n, 0, 0, 0, 0, time.UTC).Date()
-	return Date{year, month, day}
-}
-
-func seasonDays(first, last int) Days { return Days{seasonDay(first), seasonDay(last)} }
-
-func seasonTerms(triggers string) *Terms {
-	return must(Compile(`
-		season 2027-06-01 to 2028-05-31
-		market Plaza
-		at 0 km east 0 km north
-		gauge Main
-		backup Spare
-		` + triggers))
-}
-
-func plazaCover(amount Money) Cover {
-	return Cover{Market: "Plaza", Amount: amount, Starts: seasonDay(0)}
-}
-
-// percentTerms pay 1% for each millimeter on an event's wettest day.
-func percentTerms() *Terms {
-	trigger := "rain trigger Rain\ntotal 1 day\n"
-	for percent := 1; percent <= 100; percent++ {
-		trigger += fmt.Sprintf("pay %d%% at %d mm\n", percent, percent)
-	}
-	return seasonTerms(trigger)
-}
 
 func eventEarning(percent int, id string, days Days) *Event {
 	return must(NewEvent(id, days, nil, []Reading{{"Main", days.Last, Rainfall(percent) * Millimeter}}))

@@ -9,26 +9,6 @@ import (
 	"time"
 )
 
-// It passes 30 km north of Tacloban at noon, though both fixes are 300 km away.
-var amihanTrack = []Fix{
-	{hour(20, 0), 1018 * Kilometer, 1274 * Kilometer, 160 * KPH},
-	{hour(21, 0), 418 * Kilometer, 1274 * Kilometer, 140 * KPH},
-}
-
-var amihanRain = []Reading{
-	{"Tacloban Airport", november(19), 100 * Millimeter},
-	{"Palo", november(20), 30025},
-	{"Tacloban Airport", november(21), 60 * Millimeter},
-}
-
-func leyte() *Terms { return must(Compile(leyteText())) }
-
-func amihan(rain []Reading) *Event { return must(NewEvent("Amihan", amihanDays, amihanTrack, rain)) }
-
-func vendor(payments ...Payment) Cover {
-	return Cover{Market: "Tacloban", Amount: 10_000 * Peso, Starts: november(1), Payments: payments}
-}
-
 func TestSettlementHasAllOfItsEvidence(t *testing.T) {
 	storm := Finding{
 		Trigger: "Typhoon",
@@ -45,7 +25,7 @@ func TestSettlementHasAllOfItsEvidence(t *testing.T) {
 		Tier:    &Tier{75 * Percent, 29, "pay 75% at 450 mm"},
 		Rain:    &RainTotal{46025, used},
 	}
-	expectEqual(t, must(leyte().Settle(amihan(amihanRain), vendor())), Settlement{
+	expectEqual(t, must(leyte().Settle(amihan(amihanRain), novemberCover())), Settlement{
 		Payout:    7500 * Peso,
 		Earned:    7500 * Peso,
 		CoverLeft: 2500 * Peso,
@@ -55,13 +35,13 @@ func TestSettlementHasAllOfItsEvidence(t *testing.T) {
 }
 
 func TestLateRainPaysTheDifferenceOnce(t *testing.T) {
-	early := must(leyte().Settle(amihan(amihanRain[:1]), vendor()))
+	early := must(leyte().Settle(amihan(amihanRain[:1]), novemberCover()))
 	expectEqual(t, early.Payout, 6000*Peso)
 	expectEqual(t, early.Undecided, 1500*Peso)
 	expectEqual(t, early.Findings[1].Status, Undecided)
 	expectEqual(t, early.Findings[1].MissingDays, []Date{november(20), november(21)})
 
-	cover := vendor(Payment{"Amihan", amihanDays, early.Payout})
+	cover := novemberCover(Payment{"Amihan", amihanDays, early.Payout})
 	late := must(leyte().Settle(amihan(amihanRain), cover))
 	expectEqual(t, late.Payout, 1500*Peso)
 	expectEqual(t, late.Earned, 7500*Peso)
@@ -71,12 +51,12 @@ func TestLateRainPaysTheDifferenceOnce(t *testing.T) {
 }
 
 func TestTheLastCentavoOfTheCover(t *testing.T) {
-	cover := vendor(Payment{"Habagat", Days{november(15), november(18)}, 10_000*Peso - Centavo})
+	cover := novemberCover(Payment{"Habagat", Days{november(15), november(18)}, 10_000*Peso - Centavo})
 	expectEqual(t, must(leyte().Settle(amihan(amihanRain), cover)).Payout, Centavo)
 }
 
 func TestANewMemberIsStillWaiting(t *testing.T) {
-	cover := vendor()
+	cover := novemberCover()
 	cover.Starts = november(15)
 	expectEqual(t, must(leyte().Settle(amihan(amihanRain), cover)), Settlement{
 		CoverLeft: cover.Amount,
@@ -93,8 +73,8 @@ func TestBadCoversAreRefused(t *testing.T) {
 		return err
 	}
 	expectError[*CoverError](t, settle(Cover{Starts: november(1)}), "no market")
-	expectError[*CoverError](t, settle(vendor(Payment{"amihan", amihanDays, Peso})), "shares a day")
-	expectError[*StoppedError](t, settle(vendor(Payment{"Amihan", amihanDays, -Peso})), "can't be negative")
+	expectError[*CoverError](t, settle(novemberCover(Payment{"amihan", amihanDays, Peso})), "shares a day")
+	expectError[*StoppedError](t, settle(novemberCover(Payment{"Amihan", amihanDays, -Peso})), "can't be negative")
 
 	// A forgotten start mustn't skip the waiting period.
 	expectError[*StoppedError](t, settle(Cover{Market: "Tacloban", Amount: Peso}), "0000-00-00 has to be a date")
@@ -103,17 +83,17 @@ func TestBadCoversAreRefused(t *testing.T) {
 // Calls that stop, and events that are collected, mustn't disturb what the others are reading.
 func TestGoroutinesShareTermsAndAnEvent(t *testing.T) {
 	terms, shared := leyte(), amihan(amihanRain)
-	want := must(terms.Settle(shared, vendor()))
+	want := must(terms.Settle(shared, novemberCover()))
 	var group sync.WaitGroup
 	for range 8 {
 		group.Add(1)
 		go func() {
 			defer group.Done()
 			for i := range 500 {
-				_, err := terms.Settle(shared, vendor(Payment{"Amihan", amihanDays, -Peso}))
+				_, err := terms.Settle(shared, novemberCover(Payment{"Amihan", amihanDays, -Peso}))
 				expectError[*StoppedError](t, err, "can't be negative")
-				expectEqual(t, must(terms.Settle(shared, vendor())), want)
-				expectEqual(t, must(terms.Settle(amihan(amihanRain), vendor())), want)
+				expectEqual(t, must(terms.Settle(shared, novemberCover())), want)
+				expectEqual(t, must(terms.Settle(amihan(amihanRain), novemberCover())), want)
 				if i%100 == 0 {
 					runtime.GC()
 				}
@@ -140,7 +120,7 @@ func TestASeasonOfRecords(t *testing.T) {
 		}
 	}
 
-	cover := vendor()
+	cover := novemberCover()
 	cover.Starts = season.First
 	settlement := must(leyte().Settle(must(NewEvent("Everything", season, track, rain)), cover))
 	expectEqual(t, settlement.Payout, 6000*Peso)
@@ -189,6 +169,6 @@ func TestTheLimitsAreSettled(t *testing.T) {
 func BenchmarkSettle(b *testing.B) {
 	terms, event := leyte(), amihan(amihanRain)
 	for b.Loop() {
-		must(terms.Settle(event, vendor()))
+		must(terms.Settle(event, novemberCover()))
 	}
 }

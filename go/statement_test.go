@@ -1,24 +1,11 @@
 package typhoon
 
 import (
-	"fmt"
 	"math"
 	"runtime"
 	"sync"
 	"testing"
-	"time"
 )
-
-// busySeason has a storm in each of its events, and rain on the 10th that no event takes in.
-func busySeason() ([]Storm, []Reading, []DeclaredEvent) {
-	return []Storm{passes("Bagwis", 26), passes("Amihan", 20)},
-		[]Reading{{"Palo", november(10), 310 * Millimeter}},
-		[]DeclaredEvent{declared("B", 26, 26, "Bagwis"), declared("A", 19, 22, "Amihan")}
-}
-
-func founder(payments ...Payment) Cover {
-	return Cover{"Tacloban", 10_000 * Peso, Date{2027, time.June, 1}, payments}
-}
 
 func TestAStatementHasAllOfItsParts(t *testing.T) {
 	storms, rain, events := busySeason()
@@ -33,7 +20,7 @@ func TestAStatementHasAllOfItsParts(t *testing.T) {
 	}
 	refusal := "A shares a day with Old (2027-11-19 to 2027-11-22), which was already paid"
 
-	got := must(leyte().Statement(must(NewSeason(busySeason())), founder(Payment{"Old", a, 1000 * Peso})))
+	got := must(leyte().Statement(must(NewSeason(busySeason())), juneCover(Payment{"Old", a, 1000 * Peso})))
 	expectEqual(t, got, Statement{
 		Entries: []Entry{
 			{"A", a, nil, &CoverError{refusal}},
@@ -61,8 +48,8 @@ func TestABadCoverHasNoStatement(t *testing.T) {
 		return err
 	}
 	expectError[*CoverError](t, refused(Cover{Market: "Cebu", Starts: november(1)}), "no market called Cebu")
-	expectError[*CoverError](t, refused(founder(Payment{"Old", amihanDays, 10_001 * Peso})), "more than the cover")
-	expectStopped(t, refused(founder(Payment{"Old", amihanDays, -Peso})), "payments[0]", "can't be negative")
+	expectError[*CoverError](t, refused(juneCover(Payment{"Old", amihanDays, 10_001 * Peso})), "more than the cover")
+	expectStopped(t, refused(juneCover(Payment{"Old", amihanDays, -Peso})), "payments[0]", "can't be negative")
 }
 
 func TestUndecidedAmountsDoNotOverflow(t *testing.T) {
@@ -70,47 +57,6 @@ func TestUndecidedAmountsDoNotOverflow(t *testing.T) {
 	got := must(percentTerms().Statement(must(NewSeason(nil, nil, events)), plazaCover(math.MaxInt64)))
 	expectEqual(t, got.Entries[2].Settlement.Undecided, math.MaxInt64)
 	expectEqual(t, got.Undecided, math.MaxInt64)
-}
-
-// heavySeason has 30 storms of 60 fixes, 25 events and 100 gauges. The storms cross from the east,
-// each farther north than the last, and the rain has a gap now and then.
-func heavySeason() ([]Storm, []Reading, []DeclaredEvent) {
-	events := make([]DeclaredEvent, 25)
-	for n := range events {
-		events[n] = DeclaredEvent{ID: fmt.Sprint("Event ", n), Days: seasonDays(8*n+8, 8*n+13)}
-	}
-
-	storms := make([]Storm, 30)
-	for n := range storms {
-		storm, event := &storms[n], &events[n%len(events)]
-		storm.Name = fmt.Sprint("Storm ", n)
-		for i := range 60 {
-			at := event.Days.First.midnight().Add(time.Duration(3*i) * time.Hour)
-			east, north := Distance(1900-40*i)*Kilometer, Distance(650+35*n+3*i)*Kilometer
-			storm.Track = append(storm.Track, Fix{at, east, north, Wind(60+n%4*20+i) * KPH})
-		}
-		if n%7 != 0 {
-			event.Storms = append(event.Storms, storm.Name)
-		}
-	}
-
-	gauges := []string{"Tacloban Airport", "Palo", "Ormoc Port", "Kananga", "Maasin City"}
-	for len(gauges) < 100 {
-		gauges = append(gauges, fmt.Sprint("Gauge ", len(gauges)))
-	}
-	var rain []Reading
-	for n, gauge := range gauges {
-		for day := range 214 {
-			if (day+n)%17 != 0 {
-				rain = append(rain, Reading{gauge, seasonDay(day), Rainfall((5*day+n)%115) * Millimeter})
-			}
-		}
-	}
-	return storms, rain, events
-}
-
-func heavyCover(n int) Cover {
-	return Cover{Market: []string{"Tacloban", "Ormoc", "Maasin"}[n%3], Amount: 9999_99, Starts: seasonDay(n % 100)}
 }
 
 // Calls that stop, and seasons that are collected, mustn't disturb what the others are reading.
@@ -149,6 +95,6 @@ func TestGoroutinesShareAHeavySeason(t *testing.T) {
 func BenchmarkStatement(b *testing.B) {
 	terms, season := leyte(), must(NewSeason(heavySeason()))
 	for b.Loop() {
-		must(terms.Statement(season, founder()))
+		must(terms.Statement(season, juneCover()))
 	}
 }

@@ -1,45 +1,9 @@
 package typhoon
 
 import (
-	"errors"
-	"os"
-	"reflect"
 	"strings"
 	"testing"
-	"time"
 )
-
-func must[T any](value T, err error) T {
-	if err != nil {
-		panic(err)
-	}
-	return value
-}
-
-func expectEqual[T any](t *testing.T, got, want T) {
-	t.Helper()
-	if !reflect.DeepEqual(got, want) {
-		t.Errorf("got %+v, want %+v", got, want)
-	}
-}
-
-func expectError[E error](t *testing.T, err error, part string) {
-	t.Helper()
-	var typed E
-	if !errors.As(err, &typed) || !strings.Contains(err.Error(), part) {
-		t.Errorf("got %T %q, want a %T with %q", err, err, typed, part)
-	}
-}
-
-func november(day int) Date { return Date{2027, time.November, day} }
-
-func hour(day, hour int) time.Time {
-	return time.Date(2027, time.November, day, hour, 0, 0, 0, PhilippineTime)
-}
-
-var amihanDays = Days{november(19), november(21)}
-
-func leyteText() string { return string(must(os.ReadFile("../examples/leyte.terms"))) }
 
 func TestCompileSaysWhichLineIsWrong(t *testing.T) {
 	must(Compile(leyteText()))
@@ -98,6 +62,6 @@ func TestANameThatIsNotUTF8IsQuoted(t *testing.T) {
 	expectError[*StoppedError](t, err, want)
 	_, err = leyte().Settle(amihan(nil), Cover{Market: name, Starts: november(1)})
 	expectError[*StoppedError](t, err, want)
-	_, err = leyte().Settle(amihan(nil), vendor(Payment{name, amihanDays, Peso}))
+	_, err = leyte().Settle(amihan(nil), novemberCover(Payment{name, amihanDays, Peso}))
 	expectError[*StoppedError](t, err, want)
 }

@@ -4,38 +4,12 @@ import (
 	"encoding/json"
 	"errors"
 	"io"
-	"os"
-	"path/filepath"
 	"regexp"
 	"strings"
 	"syscall"
 	"testing"
 	"unicode/utf8"
 )
-
-const (
-	terms   = "../../../examples/leyte.terms"
-	event   = "../../../examples/amihan.json"
-	season  = "../../../examples/season.json"
-	members = "../../../examples/members.json"
-)
-
-func contents(t *testing.T, file string) string {
-	data, err := os.ReadFile(file)
-	if err != nil {
-		t.Fatal(err)
-	}
-	return string(data)
-}
-
-// changed returns the path of a copy of a file, with one change.
-func changed(t *testing.T, file, from, to string) string {
-	path := filepath.Join(t.TempDir(), filepath.Base(file))
-	if err := os.WriteFile(path, []byte(strings.Replace(contents(t, file), from, to, 1)), 0o600); err != nil {
-		t.Fatal(err)
-	}
-	return path
-}
 
 func TestTheExample(t *testing.T) {
 	var out strings.Builder
@@ -124,18 +98,6 @@ func trySlips(t *testing.T, run func(io.Writer, string, string, string) error, w
 			}
 		}
 	}
-}
-
-// A disk has room for this many more bytes.
-type disk struct{ room int }
-
-func (d *disk) Write(data []byte) (int, error) {
-	written := min(len(data), d.room)
-	d.room -= written
-	if written < len(data) {
-		return written, syscall.ENOSPC
-	}
-	return written, nil
 }
 
 func TestAListThatIsCutShortIsAnError(t *testing.T) {

@@ -2,17 +2,11 @@ package main
 
 import (
 	"encoding/json"
-	"io"
 	"regexp"
 	"slices"
 	"strings"
 	"testing"
 )
-
-const luz = `{"name": "Luz", "cover": {"market": "Tacloban", "amount": 10000, "starts": "2027-06-01", "payments": []}}`
-
-// Each command, with its sample weather.
-var commands = map[string]func(io.Writer, string, string, string) error{event: run, season: runSeason}
 
 func TestAFaultyMemberRefusesTheWholeList(t *testing.T) {
 	for _, slip := range []struct{ from, to, want string }{
