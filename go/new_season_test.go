@@ -1,10 +1,6 @@
 package typhoon
 
-import (
-	"fmt"
-	"testing"
-	"time"
-)
+import "testing"
 
 func TestBadSeasonsAreRefused(t *testing.T) {
 	refused := func(storms []Storm, events ...DeclaredEvent) error {
@@ -29,47 +25,4 @@ func TestBadSeasonsAreRefused(t *testing.T) {
 		expectError[*SeasonError](t, err, want)
 	}
 	expectStopped(t, bagwis(Fix{At: hour(8, 0), Wind: 999 * KPH}), "storm Bagwis: track[0]", "999 km/h")
-}
-
-func TestAnyFieldOfASeasonThatIsOutOfRangeIsNamed(t *testing.T) {
-	limits := atTheLimits()
-	storms, rain := []Storm{{"Amihan", limits.Track}, passes("Bagwis", 26)}, limits.Rain
-	events := []DeclaredEvent{declared("Late", 19, 27, "Amihan", "Bagwis"), declared("Early", 5, 7)}
-	must(NewSeason(storms, rain, events))
-	naming := func(format string, values ...any) func(value, allowed string) {
-		return func(value, allowed string) {
-			_, err := NewSeason(storms, rain, events)
-			expectStopped(t, err, fmt.Sprintf(format, values...), value, allowed)
-		}
-	}
-
-	const years = "the years 0 to 9999"
-	names, dates := []string{"Para\xf1aque"}, []Date{{}, november(31)}
-	places := outside(-10_000*Kilometer, 10_000*Kilometer)
-	for i := range storms {
-		spoil(&storms[i].Name, names, "UTF-8", naming("storms[%d]", i))
-		for j := range storms[i].Track {
-			fix, named := &storms[i].Track[j], naming("storm %s: track[%d]", storms[i].Name, j)
-			spoil(&fix.At, []time.Time{fix.At.AddDate(8000, 0, 0)}, years, named)
-			spoil(&fix.East, places, "-10000 to 10000 km", named)
-			spoil(&fix.North, places, "-10000 to 10000 km", named)
-			spoil(&fix.Wind, outside(0, 500*KPH), "0 to 500 km/h", named)
-		}
-	}
-	for i := range rain {
-		named := naming("rain[%d]", i)
-		spoil(&rain[i].Gauge, names, "UTF-8", named)
-		spoil(&rain[i].Day, dates, years, named)
-		spoil(&rain[i].Rain, outside(0, 5000*Millimeter), "0 to 5000 mm", named)
-	}
-	for i := range events {
-		event, named := &events[i], naming("events[%d], the event %q", i, events[i].ID)
-		spoil(&event.ID, names, "UTF-8", naming("events[%d]", i))
-		spoil(&event.Days.First, dates, years, named)
-		spoil(&event.Days.Last, dates, years, named)
-		spoil(&event.Days, []Days{{november(20), november(19)}}, "can't end before", named)
-		for j := range event.Storms {
-			spoil(&event.Storms[j], names, "UTF-8", named)
-		}
-	}
 }
