@@ -65,7 +65,7 @@ func TestOnePaidIDAmongManyZerosHoldsItsDays(t *testing.T) {
 
 // Events are settled again and again, in any order, as their records are corrected up and down.
 // Between calls the cover is kept as JSON, as a service might keep it.
-func TestSeasonsPayWhatALedgerDoes(t *testing.T) {
+func TestEventsPayWhatALedgerDoes(t *testing.T) {
 	terms := percentTerms()
 	amounts := []Money{0, 7, 7500_50, 1<<32 + 1, 1<<53 + 1, math.MaxInt64}
 	for seed := range 60 {

@@ -4,7 +4,6 @@ import (
 	"fmt"
 	"math"
 	"runtime"
-	"sync"
 	"testing"
 	"time"
 )
@@ -84,23 +83,17 @@ func TestBadCoversAreRefused(t *testing.T) {
 func TestGoroutinesShareTermsAndAnEvent(t *testing.T) {
 	terms, shared := leyte(), amihan(amihanRain)
 	want := must(terms.Settle(shared, novemberCover()))
-	var group sync.WaitGroup
-	for range 8 {
-		group.Add(1)
-		go func() {
-			defer group.Done()
-			for i := range 500 {
-				_, err := terms.Settle(shared, novemberCover(Payment{"Amihan", amihanDays, -Peso}))
-				expectError[*StoppedError](t, err, "can't be negative")
-				expectEqual(t, must(terms.Settle(shared, novemberCover())), want)
-				expectEqual(t, must(terms.Settle(amihan(amihanRain), novemberCover())), want)
-				if i%100 == 0 {
-					runtime.GC()
-				}
+	together(8, func(int) {
+		for i := range 500 {
+			_, err := terms.Settle(shared, novemberCover(Payment{"Amihan", amihanDays, -Peso}))
+			expectError[*StoppedError](t, err, "can't be negative")
+			expectEqual(t, must(terms.Settle(shared, novemberCover())), want)
+			expectEqual(t, must(terms.Settle(amihan(amihanRain), novemberCover())), want)
+			if i%100 == 0 {
+				runtime.GC()
 			}
-		}()
-	}
-	group.Wait()
+		}
+	})
 }
 
 // One event as long as the season, with a fix every 10 minutes and 1,000 other gauges.
@@ -129,7 +122,8 @@ func TestASeasonOfRecords(t *testing.T) {
 	expectEqual(t, settlement.Findings[1].Rain.Total, (29+30+31)*Millimeter)
 }
 
-// The largest cover, on the longest and slowest leg, with the heaviest rain on the last day there is.
+// The largest cover, with a leg of 24 hours at each end of the calendar, and the heaviest rain on the last
+// day there is. A leg from one end to the other is refused.
 func TestTheLimitsAreSettled(t *testing.T) {
 	terms := must(Compile(`
 		season 0000-01-01 to 9999-12-31
@@ -146,17 +140,17 @@ func TestTheLimitsAreSettled(t *testing.T) {
 		pay 100% within 1 km at 0 km/h`))
 	first, last := Date{0, time.January, 1}, Date{9999, time.December, 31}
 	const edge = 10_000 * Kilometer
-	forever := func(from, to time.Time) (*Event, error) {
+	withLeg := func(from, to time.Time) (*Event, error) {
 		track := []Fix{{from, -edge, -edge, 500 * KPH}, {to, -edge, -edge + Meter, 500 * KPH}}
 		return NewEvent("Forever", Days{first, last}, track, []Reading{{"Roof", last, 5000 * Millimeter}})
 	}
 	earliest := time.Date(0, time.January, 1, 0, 0, 0, 0, time.UTC)
 	latest := time.Date(9999, time.December, 31, 23, 59, 59, 0, time.UTC)
-	_, err := forever(earliest, latest)
+	_, err := withLeg(earliest, latest)
 	expectError[*EventError](t, err, "0000-01-01T00:00:00.000Z and 9999-12-31T23:59:59.000Z")
 
 	for _, from := range []time.Time{earliest, latest.Add(-24 * time.Hour)} {
-		event := must(forever(from, from.Add(24*time.Hour)))
+		event := must(withLeg(from, from.Add(24*time.Hour)))
 		got := must(terms.Settle(event, Cover{Market: "Corner", Amount: math.MaxInt64, Starts: first}))
 		expectEqual(t, got.Payout, math.MaxInt64*9999/10_000)
 		expectEqual(t, got.Undecided, math.MaxInt64-got.Payout)

@@ -3,7 +3,6 @@ package typhoon
 import (
 	"math"
 	"runtime"
-	"sync"
 	"testing"
 )
 
@@ -73,23 +72,17 @@ func TestGoroutinesShareAHeavySeason(t *testing.T) {
 		expectEqual(t, must(terms.Statement(season, cover)).Total, 0)
 	}
 
-	var group sync.WaitGroup
-	for first := range 8 {
-		group.Add(1)
-		go func() {
-			defer group.Done()
-			for n := first; n < 10_000; n += 8 {
-				expectEqual(t, must(terms.Statement(season, heavyCover(n))), want[n%len(want)])
-				if n%99 == 0 {
-					_, err := terms.Statement(season, Cover{})
-					expectStopped(t, err, "has to be a date")
-					must(NewSeason(busySeason()))
-					runtime.GC()
-				}
+	together(8, func(first int) {
+		for n := first; n < 10_000; n += 8 {
+			expectEqual(t, must(terms.Statement(season, heavyCover(n))), want[n%len(want)])
+			if n%99 == 0 {
+				_, err := terms.Statement(season, Cover{})
+				expectStopped(t, err, "has to be a date")
+				must(NewSeason(busySeason()))
+				runtime.GC()
 			}
-		}()
-	}
-	group.Wait()
+		}
+	})
 }
 
 func BenchmarkStatement(b *testing.B) {
