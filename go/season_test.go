@@ -26,3 +26,11 @@ func TestBadSeasonsAreRefused(t *testing.T) {
 	}
 	expectStopped(t, bagwis(Fix{At: hour(8, 0), Wind: 999 * KPH}), "storm Bagwis: track[0]", "999 km/h")
 }
+
+func TestAFixWithNoTimeIsReportedBeforeAnyOtherFault(t *testing.T) {
+	wild, timeless := Fix{At: hour(8, 0), Wind: 999 * KPH}, Fix{}
+	_, err := NewEvent("", Days{}, []Fix{wild, timeless, timeless}, []Reading{{}})
+	expectEqual[error](t, err, &EventError{"track[1] has no time"})
+	_, err = NewSeason([]Storm{{"", []Fix{wild}}, {"Bagwis", []Fix{wild, timeless}}}, []Reading{{}}, nil)
+	expectEqual[error](t, err, &SeasonError{"storm Bagwis: track[1] has no time"})
+}

@@ -65,3 +65,12 @@ test "a storm that jumps refuses the season, whether or not an event names it" {
     == "storm Bagwis: the track moves more than 150 km, at more than 150 km/h, between its fixes at "
       + "2027-11-19T16:00:00.000Z and 2027-11-19T22:00:00.000Z"
 }
+
+test "a season is refused for its first faulty storm, before its rain" {
+  start = fix_at(8, 8, 0, 0, 100)
+  amihan = NamedTrack { name: "Amihan", fixes: [start, fix_at(8, 9, 151, 0, 100)] }
+  bagwis = NamedTrack { name: "Bagwis", fixes: [start, fix_at(9, 9, 0, 0, 100)] }
+  rain = readings("Palo", 8, [1]) + readings("Palo", 8, [2])
+  expect problem([amihan, bagwis], [], rain).starts_with("storm Amihan: the track moves more than")
+  expect problem([bagwis, amihan], [], rain).starts_with("storm Bagwis: the track has more than 24")
+}

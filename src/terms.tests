@@ -167,6 +167,16 @@ test "quotation marks and // don't become part of a name" {
     == "6: a name can't have //, and a comment begins with #"
 }
 
+test "a name with several slips is refused for its #, its keyword, its // and then its quotation" {
+  (name, start) = each(
+    (`"Pier" // pay later #x`, "6: put spaces around a #"),
+    (`"Pier" // pay later`, "6: `pay` can't come before another word"),
+    (`"Pier" // later`, "6: a name can't have //"),
+    (`"Pier" later`, "6: a name can't have a double quotation mark"),
+  )
+  expect slip("Tacloban Airport", name).starts_with(start)
+}
+
 test "a name may look like a line, and its comment may hold anything" {
   expect slip("backup Palo", "backup Palo backup") == "it compiled"
   expect slip("Tacloban Airport", each("Pier #2", "St. Paul's")) == "it compiled"

@@ -88,6 +88,15 @@ fn refusal(fixes: [Fix]) -> Text {
   "it was accepted"
 }
 
+test "of a gap and a conflict, the earlier is reported" {
+  fixes = [fix_at(8, 8, 0, 0, 100), fix_at(9, 9, 0, 0, 100)]
+  expect refusal(fixes + [fix_at(9, 9, 0, 0, 101)])
+    == "the track has more than 24 hours between its fixes at "
+      + "2027-11-08T00:00:00.000Z and 2027-11-09T01:00:00.000Z"
+  expect refusal(fixes + [fix_at(8, 8, 0, 0, 101)])
+    == "the track has two different fixes at 2027-11-08T00:00:00.000Z"
+}
+
 // It compares squares, and so takes no root.
 fn is_out_of_reach(from: Fix, to: Fix) -> Bool {
   reach = max(150_000, (to.at - from.at) * 125 / 3)

@@ -12,13 +12,26 @@ go run ./cmd/payout ../examples/leyte.terms ../examples/amihan.json ../examples/
 go run ./cmd/payout -season ../examples/leyte.terms ../examples/season.json ../examples/members.json |
   diff cmd/payout/testdata/season.txt -
 
-# A refusal goes to standard error, with a status of 1.
 scratch=$(mktemp -d)
 trap 'rm -r "$scratch"' EXIT
-sed 's/August monsoon/Amihan/' ../examples/members.json >"$scratch/members.json"
 go build -o "$scratch/payout" ./cmd/payout
-status=0
-"$scratch/payout" -season ../examples/leyte.terms ../examples/season.json "$scratch/members.json" \
-  >/dev/null 2>"$scratch/errors" || status=$?
-test $status = 1
+
+# Runs the caller with all but the first argument, and expects that as its exit status.
+exits_with() {
+  want=$1 status=0
+  shift
+  "$scratch/payout" "$@" >"$scratch/output" 2>"$scratch/errors" || status=$?
+  test $status = "$want"
+}
+
+# A refusal goes to standard error, with a status of 1.
+sed 's/August monsoon/Amihan/' ../examples/members.json >"$scratch/members.json"
+exits_with 1 -season ../examples/leyte.terms ../examples/season.json "$scratch/members.json"
 grep -q '^Ben: event Amihan: ' "$scratch/errors"
+
+# So does the usage, with a status of 2.
+for args in "" "../examples/leyte.terms ../examples/season.json ../examples/members.json -season"; do
+  exits_with 2 $args
+  grep -q '^usage: payout ' "$scratch/errors"
+  test ! -s "$scratch/output"
+done

@@ -5,7 +5,7 @@ import /src/event { Event }
 import /src/money { Amount }
 import /src/rain { Rainfall }
 import /src/samples {
-  declared, june_cover, leyte, leyte_with, november_days, paid, passes, wet_from,
+  declared, june_cover, leyte, leyte_with, november_days, paid, passes, readings, wet_from,
 }
 import /src/season { Season }
 import /src/terms { Terms }
@@ -103,4 +103,16 @@ test "an event that was paid to the centavo is brought up to what it earns, and 
   expect settle_a([70, 70, 70], odd_cover([before, paid_a(19.90)])).payout == 0
   expect settle_a([110, 110, 110], odd_cover([before])).payout == 1519.90
   expect settle_a([70, 70, 70], odd_cover([paid_a(1550)])).payout == 0
+}
+
+test "merged events pay their rounded amount, less what both were paid" {
+  rain = readings("Tacloban Airport", 17, [0, 0, 230, 230, 0, 0])
+  apart = Season([], rain, [declared("A", 17, 19), declared("B", 20, 22)])
+  before = Statement(twenties, apart, odd_cover())
+  expect before.payments == [paid("A", 17, 19, 1520), paid("B", 20, 22, 1520)]
+
+  relisted = odd_cover(before.payments.map(payment => Payment { ..payment, event: "A" }))
+  after = Statement(twenties, Season([], rain, [declared("A", 17, 22)]), relisted)
+  expect after.entries[0].verdict is :settled(merged) and merged.earned == 5640
+  expect after.total == 2600 and after.cover_left == 1860.50 and after.overlooked.is_empty()
 }

@@ -134,6 +134,36 @@ test "a bad cover refuses the whole statement, even with no events" {
   expect Statement(leyte, season, cover) == Statement(leyte, season, june_cover())
 }
 
+// Why a cover is refused for A, 19 to 22, when that's settled alone, and then in a statement.
+fn refusals(payments: [Payment]) -> (Text, Text) {
+  event = Event("A", november_days(19, 22), [], [])
+  season = Season([], [], [declared("A", 19, 22)])
+  var alone = "it was settled", whole = "it was settled"
+  _ = settle(leyte, event, june_cover(payments)) catch e { alone = e.message }
+  _ = Statement(leyte, season, june_cover(payments)) catch e { whole = e.message }
+  (alone, whole)
+}
+
+test "a cover is refused for the first payment that's at fault" {
+  big = paid("Big", 1, 2, 10_000.01)
+  overpaid = "the payments add up to more than the cover of 10000.00"
+
+  sharing = paid("Old", 19, 20, 100)
+  shared_day = "A shares a day with Old (2027-11-19 to 2027-11-20), which was already paid"
+  expect refusals([sharing, big]) == (shared_day, overpaid)
+  expect refusals([big, sharing]) == (overpaid, overpaid)
+
+  var past = paid("Past", 1, 2, 100)
+  past.days.first.year = 2026
+  past.days.last.year = 2026
+  other_season = "the payment for Past (2026-11-01 to 2026-11-02) is from another season"
+  expect refusals([past, big]) == (other_season, other_season)
+  expect refusals([big, past]) == (overpaid, overpaid)
+
+  // A day that only a zero lists is reported after any other fault.
+  expect refusals([paid("Old", 19, 20, 0), paid("Old", 5, 6, 100), big]) == (overpaid, overpaid)
+}
+
 test "a statement's own payouts hold no days until they're recorded" {
   zero = [paid("A", 19, 25, 0)]
   first = Statement(leyte, wind_then_rain(), june_cover(zero))

@@ -45,6 +45,24 @@ func TestABadFileIsNamedAndNobodyIsPaid(t *testing.T) {
 	}
 }
 
+func TestOnlyTheFirstBadFileIsReported(t *testing.T) {
+	badTerms, badMembers := changed(t, terms, "25%", "125%"), changed(t, members, `"Cora"`, `""`)
+	for weather, command := range commands {
+		badWeather := changed(t, weather, "188.4", "9999")
+		for termsFile, want := range map[string]string{
+			badTerms: badTerms + ": line 20: a share has to be over 0% and at most 100%",
+			terms: badWeather + `: rain[1], the reading of gauge "Tacloban Airport" for 2027-11-20: ` +
+				"the rain is 9999 mm, and has to be 0 to 5000 mm",
+		} {
+			var out strings.Builder
+			err := command(&out, termsFile, badWeather, badMembers)
+			if err == nil || err.Error() != want || out.Len() > 0 {
+				t.Errorf("want %q and no payout, got error %v, and:\n%s", want, err, &out)
+			}
+		}
+	}
+}
+
 func TestAMisspelledTrackIsNotACalmDay(t *testing.T) {
 	var out strings.Builder
 	err := run(&out, terms, changed(t, event, `"track"`, `"tracks"`), members)

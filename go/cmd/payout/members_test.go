@@ -42,6 +42,16 @@ func TestMembersMayShareANameOrAMarket(t *testing.T) {
 	}
 }
 
+func TestAnEmptyListPaysNobody(t *testing.T) {
+	nobody := changed(t, members, contents(t, members), "[]")
+	for weather, want := range map[string]string{event: "", season: "Total to send: PHP 0.00\n"} {
+		var out strings.Builder
+		if err := commands[weather](&out, terms, weather, nobody); err != nil || out.String() != want {
+			t.Errorf("want %q, got error %v, and %q", want, err, &out)
+		}
+	}
+}
+
 // Any stretch of the list is cut out or repeated, as a slip in editing might.
 func TestAnAcceptedListSettlesEachOfItsMembersOnce(t *testing.T) {
 	text := contents(t, members)
