@@ -6,6 +6,7 @@ package typhoon
 import "C"
 
 import (
+	"cmp"
 	_ "embed"
 	"runtime"
 	"unsafe"
@@ -20,6 +21,12 @@ var _ string
 // stops can't take a Terms or an Event with it.
 type heap struct{ c *C.typhoon_Heap }
 
+func newHeap() heap {
+	h := heap{(*C.typhoon_Heap)(C.malloc(C.sizeof_typhoon_Heap))}
+	clear(unsafe.Slice((*byte)(unsafe.Pointer(h.c)), C.sizeof_typhoon_Heap))
+	return h
+}
+
 func (h heap) free() {
 	C.typhoon_free_heap(h.c)
 	C.free(unsafe.Pointer(h.c))
@@ -29,24 +36,56 @@ func (h heap) free() {
 // take turns. There are more turns than processors, so that a few slow calls don't hold up the rest.
 var turns = make(chan struct{}, 4*runtime.NumCPU())
 
-// end finishes a call whose result has been copied.
-func (h heap) end() {
-	h.free()
-	<-turns
+func takeTurn() { turns <- struct{}{} }
+func endTurn()  { <-turns }
+
+// A call has all that differs from one export to the next. It's made by forValue or forHandle, which look
+// after its turn and its heap.
+type call[Answer any] struct {
+	// export passes the arguments to the library.
+	export func(*C.typhoon_Heap, *loan) C.typhoon_TryStatus
+	// read turns the export's result into an answer or a refusal, while the heap is still there.
+	read func() (Answer, error)
+	// blame is asked instead if the export stops. It names an argument that's out of range, or returns nil.
+	blame func() error
 }
 
-// keep finishes a call whose result is a handle. The heap is freed when Go collects that.
-func keep[Handle any](h heap, handle *Handle) *Handle {
-	runtime.AddCleanup(handle, heap.free, h)
-	<-turns
-	return handle
+// forValue makes a call whose answer is copied into Go's memory.
+func forValue[Value any](c call[Value]) (Value, error) {
+	takeTurn()
+	defer endTurn()
+
+	memory := newHeap()
+	defer memory.free()
+	return c.answer(memory)
 }
 
-// call waits for a turn, and runs one export on a new heap. Unless it returns an error, the caller has to
-// finish the call, by end or keep.
-func call(export func(*C.typhoon_Heap, *loan) C.typhoon_TryStatus) (heap, error) {
-	turns <- struct{}{}
+// forHandle makes a call whose answer stays in its heap, which is freed when Go collects the handle.
+// The handle has to point into Go's memory, as a member of the export's result does.
+func forHandle[Handle any](c call[*Handle]) (*Handle, error) {
+	takeTurn()
+	defer endTurn()
 
+	memory := newHeap()
+	handle, err := c.answer(memory)
+	if err != nil {
+		memory.free()
+		return nil, err
+	}
+	runtime.AddCleanup(handle, heap.free, memory)
+	return handle, nil
+}
+
+func (c call[Answer]) answer(memory heap) (Answer, error) {
+	if err := c.run(memory); err != nil {
+		var none Answer
+		return none, cmp.Or(c.blame(), err)
+	}
+	return c.read()
+}
+
+// run returns an error if the export stopped.
+func (c call[Answer]) run(memory heap) error {
 	// The reason why a call stopped is kept by its thread.
 	runtime.LockOSThread()
 	defer runtime.UnlockOSThread()
@@ -54,13 +93,10 @@ func call(export func(*C.typhoon_Heap, *loan) C.typhoon_TryStatus) (heap, error)
 	var lent loan
 	defer lent.Unpin()
 
-	memory := heap{(*C.typhoon_Heap)(C.malloc(C.sizeof_typhoon_Heap))}
-	clear(unsafe.Slice((*byte)(unsafe.Pointer(memory.c)), C.sizeof_typhoon_Heap))
-	if export(memory.c, &lent) != C.typhoon_RETURNED {
-		defer memory.end()
-		return heap{}, &StoppedError{Reason: C.GoString(C.typhoon_stopped())}
+	if c.export(memory.c, &lent) != C.typhoon_RETURNED {
+		return &StoppedError{Reason: C.GoString(C.typhoon_stopped())}
 	}
-	return memory, nil
+	return nil
 }
 
 // A loan pins the Go memory that the library reads during one call.

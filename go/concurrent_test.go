@@ -65,6 +65,7 @@ func TestAnyMixOfCallsGivesTheSameAnswers(t *testing.T) {
 			expectEqual(t, calls[which](), alone[which])
 		}
 	})
+	expectEqual(t, len(turns), 0) // However a call ended, it gave its turn back.
 }
 
 // Go allows a process 10,000 threads. That's lowered here, so that it needn't take minutes to reach.

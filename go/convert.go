@@ -154,6 +154,14 @@ func settlementFromC(s *C.typhoon_Settlement) Settlement {
 	return settlement
 }
 
+func termsErrorFromC(e *C.typhoon_TermsError) *TermsError {
+	problem := &TermsError{Message: textFromC(e.message)}
+	if e.line.is_some {
+		problem.Line = int(e.line.value)
+	}
+	return problem
+}
+
 func coverErrorFromC(e *C.typhoon_CoverError) *CoverError { return &CoverError{textFromC(e.message)} }
 
 func entryFromC(e *C.typhoon_Entry) Entry {

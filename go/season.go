@@ -4,7 +4,6 @@ package typhoon
 import "C"
 
 import (
-	"cmp"
 	"fmt"
 	"slices"
 )
@@ -40,21 +39,26 @@ func NewSeason(storms []Storm, rain []Reading, events []DeclaredEvent) (*Season,
 	}
 
 	var result C.typhoon_SeasonOrSeasonError
-	memory, err := call(func(h *C.typhoon_Heap, l *loan) C.typhoon_TryStatus {
-		var tracks C.typhoon_NamedTrackSlice
-		var readings C.typhoon_ReadingSlice
-		var declared C.typhoon_DeclaredEventSlice
-		tracks.data, tracks.size = lend(l, convert(storms, l.storm))
-		readings.data, readings.size = lend(l, convert(rain, l.reading))
-		declared.data, declared.size = lend(l, convert(events, l.declaredEvent))
-		return C.typhoon_try_Season_new(h, tracks, readings, declared, &result)
+	handle, err := forHandle(call[*C.typhoon_Season]{
+		export: func(h *C.typhoon_Heap, l *loan) C.typhoon_TryStatus {
+			var tracks C.typhoon_NamedTrackSlice
+			var readings C.typhoon_ReadingSlice
+			var declared C.typhoon_DeclaredEventSlice
+			tracks.data, tracks.size = lend(l, convert(storms, l.storm))
+			readings.data, readings.size = lend(l, convert(rain, l.reading))
+			declared.data, declared.size = lend(l, convert(events, l.declaredEvent))
+			return C.typhoon_try_Season_new(h, tracks, readings, declared, &result)
+		},
+		read: func() (*C.typhoon_Season, error) {
+			if result.kind != C.typhoon_SeasonOrSeasonError_ok {
+				return nil, &SeasonError{Message: textFromC(member[C.typhoon_SeasonError](&result.anon0).message)}
+			}
+			return member[C.typhoon_Season](&result.anon0), nil
+		},
+		blame: func() error { return blameSeason(storms, rain, events) },
 	})
 	if err != nil {
-		return nil, cmp.Or(blameSeason(storms, rain, events), err)
+		return nil, err
 	}
-	if result.kind != C.typhoon_SeasonOrSeasonError_ok {
-		defer memory.end()
-		return nil, &SeasonError{Message: textFromC(member[C.typhoon_SeasonError](&result.anon0).message)}
-	}
-	return &Season{keep(memory, member[C.typhoon_Season](&result.anon0))}, nil
+	return &Season{handle}, nil
 }

@@ -4,7 +4,6 @@ package typhoon
 import "C"
 
 import (
-	"cmp"
 	"runtime"
 	"time"
 )
@@ -103,16 +102,16 @@ func (t *Terms) Settle(event *Event, cover Cover) (Settlement, error) {
 	defer runtime.KeepAlive(event)
 
 	var result C.typhoon_SettlementOrCoverError
-	memory, err := call(func(h *C.typhoon_Heap, l *loan) C.typhoon_TryStatus {
-		return C.typhoon_try_settle(h, t.handle, event.handle, l.cover(cover), &result)
+	return forValue(call[Settlement]{
+		export: func(h *C.typhoon_Heap, l *loan) C.typhoon_TryStatus {
+			return C.typhoon_try_settle(h, t.handle, event.handle, l.cover(cover), &result)
+		},
+		read: func() (Settlement, error) {
+			if result.kind != C.typhoon_SettlementOrCoverError_ok {
+				return Settlement{}, coverErrorFromC(member[C.typhoon_CoverError](&result.anon0))
+			}
+			return settlementFromC(member[C.typhoon_Settlement](&result.anon0)), nil
+		},
+		blame: func() error { return blameCover(cover) },
 	})
-	if err != nil {
-		return Settlement{}, cmp.Or(blameCover(cover), err)
-	}
-	defer memory.end()
-
-	if result.kind != C.typhoon_SettlementOrCoverError_ok {
-		return Settlement{}, coverErrorFromC(member[C.typhoon_CoverError](&result.anon0))
-	}
-	return settlementFromC(member[C.typhoon_Settlement](&result.anon0)), nil
 }

@@ -3,10 +3,7 @@ package typhoon
 // #include "library.h"
 import "C"
 
-import (
-	"cmp"
-	"runtime"
-)
+import "runtime"
 
 // A Statement is what a whole season pays a member, and why.
 type Statement struct {
@@ -48,16 +45,16 @@ func (t *Terms) Statement(season *Season, cover Cover) (Statement, error) {
 	defer runtime.KeepAlive(season)
 
 	var result C.typhoon_StatementOrCoverError
-	memory, err := call(func(h *C.typhoon_Heap, l *loan) C.typhoon_TryStatus {
-		return C.typhoon_try_Statement_new(h, t.handle, season.handle, l.cover(cover), &result)
+	return forValue(call[Statement]{
+		export: func(h *C.typhoon_Heap, l *loan) C.typhoon_TryStatus {
+			return C.typhoon_try_Statement_new(h, t.handle, season.handle, l.cover(cover), &result)
+		},
+		read: func() (Statement, error) {
+			if result.kind != C.typhoon_StatementOrCoverError_ok {
+				return Statement{}, coverErrorFromC(member[C.typhoon_CoverError](&result.anon0))
+			}
+			return statementFromC(member[C.typhoon_Statement](&result.anon0)), nil
+		},
+		blame: func() error { return blameCover(cover) },
 	})
-	if err != nil {
-		return Statement{}, cmp.Or(blameCover(cover), err)
-	}
-	defer memory.end()
-
-	if result.kind != C.typhoon_StatementOrCoverError_ok {
-		return Statement{}, coverErrorFromC(member[C.typhoon_CoverError](&result.anon0))
-	}
-	return statementFromC(member[C.typhoon_Statement](&result.anon0)), nil
 }

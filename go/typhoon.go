@@ -9,7 +9,6 @@ package typhoon
 import "C"
 
 import (
-	"cmp"
 	"fmt"
 	"slices"
 	"unicode/utf8"
@@ -50,22 +49,22 @@ func Compile(text string) (*Terms, error) {
 	}
 
 	var result C.typhoon_TermsOrTermsError
-	memory, err := call(func(h *C.typhoon_Heap, l *loan) C.typhoon_TryStatus {
-		return C.typhoon_try_Terms_compile(h, l.str(text), &result)
+	handle, err := forHandle(call[*C.typhoon_Terms]{
+		export: func(h *C.typhoon_Heap, l *loan) C.typhoon_TryStatus {
+			return C.typhoon_try_Terms_compile(h, l.str(text), &result)
+		},
+		read: func() (*C.typhoon_Terms, error) {
+			if result.kind != C.typhoon_TermsOrTermsError_ok {
+				return nil, termsErrorFromC(member[C.typhoon_TermsError](&result.anon0))
+			}
+			return member[C.typhoon_Terms](&result.anon0), nil
+		},
+		blame: func() error { return nil }, // Any UTF-8 is in range.
 	})
 	if err != nil {
 		return nil, err
 	}
-	if result.kind != C.typhoon_TermsOrTermsError_ok {
-		defer memory.end()
-		failure := member[C.typhoon_TermsError](&result.anon0)
-		problem := &TermsError{Message: textFromC(failure.message)}
-		if failure.line.is_some {
-			problem.Line = int(failure.line.value)
-		}
-		return nil, problem
-	}
-	return &Terms{keep(memory, member[C.typhoon_Terms](&result.anon0))}, nil
+	return &Terms{handle}, nil
 }
 
 // An Event is one spell of severe weather, for all the markets. It pays a member only once.
@@ -80,22 +79,27 @@ func NewEvent(id string, days Days, track []Fix, rain []Reading) (*Event, error)
 	}
 
 	var result C.typhoon_EventOrEventError
-	memory, err := call(func(h *C.typhoon_Heap, l *loan) C.typhoon_TryStatus {
-		var fixes C.typhoon_FixSlice
-		var readings C.typhoon_ReadingSlice
-		fixes.data, fixes.size = lend(l, convert(track, Fix.toC))
-		readings.data, readings.size = lend(l, convert(rain, l.reading))
-		period := days.toC()
-		return C.typhoon_try_Event_new(h, l.str(id), &period, fixes, readings, &result)
+	handle, err := forHandle(call[*C.typhoon_Event]{
+		export: func(h *C.typhoon_Heap, l *loan) C.typhoon_TryStatus {
+			var fixes C.typhoon_FixSlice
+			var readings C.typhoon_ReadingSlice
+			fixes.data, fixes.size = lend(l, convert(track, Fix.toC))
+			readings.data, readings.size = lend(l, convert(rain, l.reading))
+			period := days.toC()
+			return C.typhoon_try_Event_new(h, l.str(id), &period, fixes, readings, &result)
+		},
+		read: func() (*C.typhoon_Event, error) {
+			if result.kind != C.typhoon_EventOrEventError_ok {
+				return nil, &EventError{Message: textFromC(member[C.typhoon_EventError](&result.anon0).message)}
+			}
+			return member[C.typhoon_Event](&result.anon0), nil
+		},
+		blame: func() error { return blameEvent(id, days, track, rain) },
 	})
 	if err != nil {
-		return nil, cmp.Or(blameEvent(id, days, track, rain), err)
+		return nil, err
 	}
-	if result.kind != C.typhoon_EventOrEventError_ok {
-		defer memory.end()
-		return nil, &EventError{Message: textFromC(member[C.typhoon_EventError](&result.anon0).message)}
-	}
-	return &Event{keep(memory, member[C.typhoon_Event](&result.anon0))}, nil
+	return &Event{handle}, nil
 }
 
 // The library would take Go's zero time for a real one, in the year 1.
