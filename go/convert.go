@@ -4,6 +4,7 @@ package typhoon
 import "C"
 
 import (
+	"fmt"
 	"time"
 	"unsafe"
 )
@@ -18,22 +19,49 @@ func (d Days) toC() C.typhoon_Days {
 	return C.typhoon_Days{first: d.First.toC(), last: d.Last.toC()}
 }
 
-func (f Fix) toC() C.typhoon_Fix {
-	return C.typhoon_Fix{
-		at:     C.int64_t(f.At.Unix()),
-		center: C.typhoon_Point{east: C.int64_t(f.East), north: C.int64_t(f.North)},
-		wind:   C.int64_t(f.Wind),
+// trackToC is the only way that fixes reach the library. It refuses Go's zero time, which the library would
+// take for a real one, in the year 1.
+func trackToC(track []Fix) ([]C.typhoon_Fix, error) {
+	fixes := make([]C.typhoon_Fix, len(track))
+	for i, f := range track {
+		if f.At.IsZero() {
+			return nil, fmt.Errorf("track[%d] has no time", i)
+		}
+		fixes[i] = C.typhoon_Fix{
+			at:     C.int64_t(f.At.Unix()),
+			center: C.typhoon_Point{east: C.int64_t(f.East), north: C.int64_t(f.North)},
+			wind:   C.int64_t(f.Wind),
+		}
 	}
+	return fixes, nil
+}
+
+// A checkedStorm is a Storm whose track has been through trackToC.
+type checkedStorm struct {
+	name  string
+	fixes []C.typhoon_Fix
+}
+
+func checkStorms(storms []Storm) ([]checkedStorm, error) {
+	checked := make([]checkedStorm, len(storms))
+	for i, storm := range storms {
+		fixes, err := trackToC(storm.Track)
+		if err != nil {
+			return nil, fmt.Errorf("storm %s: %w", storm.Name, err)
+		}
+		checked[i] = checkedStorm{storm.Name, fixes}
+	}
+	return checked, nil
 }
 
 func (l *loan) reading(r Reading) C.typhoon_Reading {
 	return C.typhoon_Reading{gauge: l.text(r.Gauge), day: r.Day.toC(), rain: C.int64_t(r.Rain)}
 }
 
-func (l *loan) storm(s Storm) C.typhoon_NamedTrack {
+func (l *loan) storm(s checkedStorm) C.typhoon_NamedTrack {
 	var fixes C.typhoon_FixList
-	fixes.data, fixes.size = lend(l, convert(s.Track, Fix.toC))
-	return C.typhoon_NamedTrack{name: l.text(s.Name), fixes: fixes}
+	fixes.data, fixes.size = lend(l, s.fixes)
+	return C.typhoon_NamedTrack{name: l.text(s.name), fixes: fixes}
 }
 
 func (l *loan) declaredEvent(e DeclaredEvent) C.typhoon_DeclaredEvent {

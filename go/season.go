@@ -3,11 +3,6 @@ package typhoon
 // #include "library.h"
 import "C"
 
-import (
-	"fmt"
-	"slices"
-)
-
 // A Storm is one named storm of a season. Its track is never joined to another's.
 type Storm struct {
 	Name  string `json:"name"`
@@ -32,10 +27,9 @@ type Season struct{ handle *C.typhoon_Season }
 // NewSeason checks and copies a season's records, as NewEvent does an event's. Any list may be empty,
 // or in any order. No two events may share an id, a day or a storm, and no two storms a name.
 func NewSeason(storms []Storm, rain []Reading, events []DeclaredEvent) (*Season, error) {
-	for _, storm := range storms {
-		if i := slices.IndexFunc(storm.Track, Fix.hasNoTime); i >= 0 {
-			return nil, &SeasonError{Message: fmt.Sprintf("storm %s: track[%d] has no time", storm.Name, i)}
-		}
+	checked, err := checkStorms(storms)
+	if err != nil {
+		return nil, &SeasonError{Message: err.Error()}
 	}
 
 	var result C.typhoon_SeasonOrSeasonError
@@ -44,7 +38,7 @@ func NewSeason(storms []Storm, rain []Reading, events []DeclaredEvent) (*Season,
 			var tracks C.typhoon_NamedTrackSlice
 			var readings C.typhoon_ReadingSlice
 			var declared C.typhoon_DeclaredEventSlice
-			tracks.data, tracks.size = lend(l, convert(storms, l.storm))
+			tracks.data, tracks.size = lend(l, convert(checked, l.storm))
 			readings.data, readings.size = lend(l, convert(rain, l.reading))
 			declared.data, declared.size = lend(l, convert(events, l.declaredEvent))
 			return C.typhoon_try_Season_new(h, tracks, readings, declared, &result)

@@ -10,7 +10,6 @@ import "C"
 
 import (
 	"fmt"
-	"slices"
 	"unicode/utf8"
 )
 
@@ -74,8 +73,9 @@ type Event struct{ handle *C.typhoon_Event }
 // doesn't count. The track is empty if there was no storm. Fixes that follow each other in time may
 // be 24 hours apart at most, and if they're over 150 km apart, the storm may move at 150 km/h at most.
 func NewEvent(id string, days Days, track []Fix, rain []Reading) (*Event, error) {
-	if i := slices.IndexFunc(track, Fix.hasNoTime); i >= 0 {
-		return nil, &EventError{Message: fmt.Sprintf("track[%d] has no time", i)}
+	checked, err := trackToC(track)
+	if err != nil {
+		return nil, &EventError{Message: err.Error()}
 	}
 
 	var result C.typhoon_EventOrEventError
@@ -83,7 +83,7 @@ func NewEvent(id string, days Days, track []Fix, rain []Reading) (*Event, error)
 		export: func(h *C.typhoon_Heap, l *loan) C.typhoon_TryStatus {
 			var fixes C.typhoon_FixSlice
 			var readings C.typhoon_ReadingSlice
-			fixes.data, fixes.size = lend(l, convert(track, Fix.toC))
+			fixes.data, fixes.size = lend(l, checked)
 			readings.data, readings.size = lend(l, convert(rain, l.reading))
 			period := days.toC()
 			return C.typhoon_try_Event_new(h, l.str(id), &period, fixes, readings, &result)
@@ -101,6 +101,3 @@ func NewEvent(id string, days Days, track []Fix, rain []Reading) (*Event, error)
 	}
 	return &Event{handle}, nil
 }
-
-// The library would take Go's zero time for a real one, in the year 1.
-func (f Fix) hasNoTime() bool { return f.At.IsZero() }
