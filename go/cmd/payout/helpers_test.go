@@ -1,7 +1,6 @@
 package main
 
 import (
-	"io"
 	"os"
 	"path/filepath"
 	"strings"
@@ -21,7 +20,7 @@ const (
 const luz = `{"name": "Luz", "cover": {"market": "Tacloban", "amount": 10000, "starts": "2027-06-01", "payments": []}}`
 
 // Each command, with its sample weather.
-var commands = map[string]func(io.Writer, string, string, string) error{event: run, season: runSeason}
+var commands = map[string]command{event: eventCommand, season: seasonCommand}
 
 func contents(t *testing.T, file string) string {
 	data, err := os.ReadFile(file)

@@ -3,7 +3,6 @@ package main
 import (
 	"encoding/json"
 	"errors"
-	"io"
 	"regexp"
 	"strings"
 	"syscall"
@@ -13,7 +12,7 @@ import (
 
 func TestTheExample(t *testing.T) {
 	var out strings.Builder
-	err := run(&out, terms, event, members)
+	err := eventCommand(&out, terms, event, members)
 	if err != nil || out.String() != contents(t, "testdata/amihan.txt") {
 		t.Errorf("got error %v, and:\n%s", err, &out)
 	}
@@ -21,7 +20,7 @@ func TestTheExample(t *testing.T) {
 
 func TestOneBadCoverDoesNotHoldUpTheRest(t *testing.T) {
 	var out strings.Builder
-	err := run(&out, terms, event, changed(t, members, "Ormoc", "Cebu"))
+	err := eventCommand(&out, terms, event, changed(t, members, "Ormoc", "Cebu"))
 	if err == nil || err.Error() != "Ben: the terms have no market called Cebu" {
 		t.Errorf("got error %v", err)
 	}
@@ -38,7 +37,7 @@ func TestABadFileIsNamedAndNobodyIsPaid(t *testing.T) {
 		"nowhere.json":             {terms, "nowhere.json", members},
 	} {
 		var out strings.Builder
-		err := run(&out, files[0], files[1], files[2])
+		err := eventCommand(&out, files[0], files[1], files[2])
 		if err == nil || !strings.Contains(err.Error(), want) || out.Len() > 0 {
 			t.Errorf("want an error with %q, got %v, and:\n%s", want, err, &out)
 		}
@@ -47,7 +46,7 @@ func TestABadFileIsNamedAndNobodyIsPaid(t *testing.T) {
 
 func TestOnlyTheFirstBadFileIsReported(t *testing.T) {
 	badTerms, badMembers := changed(t, terms, "25%", "125%"), changed(t, members, `"Cora"`, `""`)
-	for weather, command := range commands {
+	for weather, run := range commands {
 		badWeather := changed(t, weather, "188.4", "9999")
 		for termsFile, want := range map[string]string{
 			badTerms: badTerms + ": line 20: a share has to be over 0% and at most 100%",
@@ -55,7 +54,7 @@ func TestOnlyTheFirstBadFileIsReported(t *testing.T) {
 				"the rain is 9999 mm, and has to be 0 to 5000 mm",
 		} {
 			var out strings.Builder
-			err := command(&out, termsFile, badWeather, badMembers)
+			err := run(&out, termsFile, badWeather, badMembers)
 			if err == nil || err.Error() != want || out.Len() > 0 {
 				t.Errorf("want %q and no payout, got error %v, and:\n%s", want, err, &out)
 			}
@@ -65,7 +64,7 @@ func TestOnlyTheFirstBadFileIsReported(t *testing.T) {
 
 func TestAMisspelledTrackIsNotACalmDay(t *testing.T) {
 	var out strings.Builder
-	err := run(&out, terms, changed(t, event, `"track"`, `"tracks"`), members)
+	err := eventCommand(&out, terms, changed(t, event, `"track"`, `"tracks"`), members)
 	if err == nil || !strings.Contains(err.Error(), `"track" is missing`) || out.Len() > 0 {
 		t.Errorf("got error %v, and:\n%s", err, &out)
 	}
@@ -89,11 +88,11 @@ func slips(key, value string) []string {
 }
 
 func TestNobodyIsPaidAfterASlipInAnyField(t *testing.T) {
-	trySlips(t, run, event)
-	trySlips(t, runSeason, season)
+	trySlips(t, eventCommand, event)
+	trySlips(t, seasonCommand, season)
 }
 
-func trySlips(t *testing.T, run func(io.Writer, string, string, string) error, weather string) {
+func trySlips(t *testing.T, run command, weather string) {
 	for which, file := range []string{weather, members} {
 		text := contents(t, file)
 		for _, at := range regexp.MustCompile(`"(\w+)": `).FindAllStringSubmatchIndex(text, -1) {
@@ -121,7 +120,7 @@ func trySlips(t *testing.T, run func(io.Writer, string, string, string) error, w
 func TestAListThatIsCutShortIsAnError(t *testing.T) {
 	size := len(contents(t, "testdata/amihan.txt"))
 	for _, room := range []int{0, size / 2, size - 1} {
-		if err := run(&disk{room}, terms, event, members); !errors.Is(err, syscall.ENOSPC) {
+		if err := eventCommand(&disk{room}, terms, event, members); !errors.Is(err, syscall.ENOSPC) {
 			t.Errorf("with room for %d of %d bytes, got error %v", room, size, err)
 		}
 	}

@@ -22,9 +22,9 @@ func TestAFaultyMemberRefusesTheWholeList(t *testing.T) {
 		{luz, `{"name": "Luz", "cover": null}`, `member 1: "cover" is missing`},
 		{luz, "null", `member 1: "name" is missing`},
 	} {
-		for weather, command := range commands {
+		for weather, run := range commands {
 			var out strings.Builder
-			err := command(&out, terms, weather, changed(t, members, slip.from, slip.to))
+			err := run(&out, terms, weather, changed(t, members, slip.from, slip.to))
 			if err == nil || !strings.HasSuffix(err.Error(), "members.json: "+slip.want) || out.Len() > 0 {
 				t.Errorf("want %q and no payout, got error %v and %d bytes", slip.want, err, out.Len())
 			}
@@ -35,7 +35,7 @@ func TestAFaultyMemberRefusesTheWholeList(t *testing.T) {
 func TestMembersMayShareANameOrAMarket(t *testing.T) {
 	for from, to := range map[string]string{`"Cora"`: `"Luz"`, `"Dodong"`: `"luz"`, `"Ben"`: `"Ben", "stall": 7`} {
 		var out strings.Builder
-		err := runSeason(&out, terms, season, changed(t, members, from, to))
+		err := seasonCommand(&out, terms, season, changed(t, members, from, to))
 		if err != nil || !strings.HasSuffix(out.String(), "Total to send: PHP 11875.13\n") {
 			t.Errorf("with %s, got error %v, and:\n%s", to, err, &out)
 		}
@@ -65,9 +65,9 @@ func TestAnAcceptedListSettlesEachOfItsMembersOnce(t *testing.T) {
 				if !json.Valid([]byte(edited)) {
 					continue
 				}
-				for weather, command := range commands {
+				for weather, run := range commands {
 					var out strings.Builder
-					if command(&out, terms, weather, changed(t, members, text, edited)) != nil {
+					if run(&out, terms, weather, changed(t, members, text, edited)) != nil {
 						continue
 					}
 					settled := map[string]bool{}

@@ -12,18 +12,18 @@ import (
 
 func TestTheExampleSeason(t *testing.T) {
 	var out strings.Builder
-	err := runSeason(&out, terms, season, members)
+	err := seasonCommand(&out, terms, season, members)
 	if err != nil || out.String() != contents(t, "testdata/season.txt") {
 		t.Errorf("got error %v, and:\n%s", err, &out)
 	}
-	if err := runSeason(&disk{out.Len() - 1}, terms, season, members); !errors.Is(err, syscall.ENOSPC) {
+	if err := seasonCommand(&disk{out.Len() - 1}, terms, season, members); !errors.Is(err, syscall.ENOSPC) {
 		t.Errorf("with no room for the last byte, got error %v", err)
 	}
 }
 
 func TestABadCoverIsLeftOutOfTheTotal(t *testing.T) {
 	var out strings.Builder
-	err := runSeason(&out, terms, season, changed(t, members, "Ormoc", "Cebu"))
+	err := seasonCommand(&out, terms, season, changed(t, members, "Ormoc", "Cebu"))
 	if err == nil || err.Error() != "Ben: the terms have no market called Cebu" {
 		t.Errorf("got error %v", err)
 	}
@@ -34,7 +34,7 @@ func TestABadCoverIsLeftOutOfTheTotal(t *testing.T) {
 
 func TestARefusedEventIsShownInItsStatement(t *testing.T) {
 	var out strings.Builder
-	err := runSeason(&out, terms, season, changed(t, members, "August monsoon", "Amihan"))
+	err := seasonCommand(&out, terms, season, changed(t, members, "August monsoon", "Amihan"))
 	const want = "\n  Amihan, 2027-11-19 to 2027-11-22: refused: Amihan was paid for other days"
 	if err == nil || !strings.HasPrefix(err.Error(), "Ben: event Amihan: ") || !strings.Contains(out.String(), want) {
 		t.Errorf("got error %v, and:\n%s", err, &out)
@@ -44,7 +44,7 @@ func TestARefusedEventIsShownInItsStatement(t *testing.T) {
 func TestARefusedEventIsReportedAndTheRestIsSent(t *testing.T) {
 	const old = `[{"event": "Old", "days": {"first": "2027-11-19", "last": "2027-11-20"}, "amount": 100}]`
 	var out strings.Builder
-	err := runSeason(&out, terms, season, changed(t, members, "[]", old))
+	err := seasonCommand(&out, terms, season, changed(t, members, "[]", old))
 	const want = "Luz: event Amihan: Amihan shares a day with Old (2027-11-19 to 2027-11-20), which was already paid"
 	if err == nil || err.Error() != want {
 		t.Errorf("got error %v", err)
@@ -58,7 +58,7 @@ func TestARefusedEventIsReportedAndTheRestIsSent(t *testing.T) {
 func TestTheAssociationsTotalDoesNotOverflow(t *testing.T) {
 	const rich = `{"name": "Nena", "cover": {"market": "Tacloban", "amount": 9e16, "starts": "2027-06-01", "payments": []}},`
 	var out strings.Builder
-	err := runSeason(&out, terms, season, changed(t, members, "[", "["+rich+strings.Replace(rich, "Nena", "Inday", 1)))
+	err := seasonCommand(&out, terms, season, changed(t, members, "[", "["+rich+strings.Replace(rich, "Nena", "Inday", 1)))
 	if err != nil || !strings.HasSuffix(out.String(), "Total to send: PHP 144000000000011875.13\n") {
 		t.Errorf("got error %v, and:\n%s", err, &out)
 	}
@@ -89,7 +89,7 @@ func TestEachRefusalIsReportedInOrder(t *testing.T) {
 		}
 
 		list := changed(t, members, contents(t, members), "["+strings.Join(records, ",")+"]")
-		if err := runSeason(io.Discard, terms, season, list); err != nil {
+		if err := seasonCommand(io.Discard, terms, season, list); err != nil {
 			got = strings.Split(err.Error(), "\n")
 		}
 		if !slices.EqualFunc(got, want, strings.HasPrefix) {
