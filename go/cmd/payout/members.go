@@ -53,22 +53,21 @@ func checkKeys(record []byte) error {
 	return cmp.Or(given.Name.checkOne("name"), given.Cover.checkOne("cover"))
 }
 
-// values counts how often an object has one key.
-type values struct {
-	count  int
-	isNull bool
-}
+// values are all that an object gives for one key.
+type values []string
 
+// UnmarshalJSON adds a value to the others. The decoder calls it on the same field each time that it meets
+// the key, even with a null. So this sees just the keys that would fill a member, whatever their case.
 func (v *values) UnmarshalJSON(data []byte) error {
-	*v = values{v.count + 1, string(data) == "null"}
+	*v = append(*v, string(data))
 	return nil
 }
 
 func (v values) checkOne(key string) error {
-	if v.count > 1 {
+	if len(v) > 1 {
 		return fmt.Errorf("%q is repeated", key)
 	}
-	if v.count == 0 || v.isNull {
+	if len(v) == 0 || v[0] == "null" {
 		return fmt.Errorf("%q is missing", key)
 	}
 	return nil
