@@ -28,8 +28,8 @@ export fn Event.new(id: Str, days: Days, track: [Fix], rain: [Reading]) -> Event
   }
 
   if id.is_blank() { fail EventError { message: "an event needs an id" } }
-  (joined, records) = (Track(track), Records(rain)) catch conflict {
-    fail EventError { message: "{conflict}" }
+  (joined, records) = (Track(track), Records(rain)) catch fault {
+    fail EventError { message: "{fault}" }
   }
 
   Event.of(id, days, [Storm { name: none, track: joined }], Frozen.of(records))

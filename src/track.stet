@@ -5,73 +5,48 @@ import ./leg { Approach, Fix, Leg, Point, Wind, ends_agree }
 
 pub type Track { pub readonly legs: List<Leg> }
 
-pub data ConflictingFixes { at: UnixTime }
-
-pub ConflictingFixes is Shown {
-  fn text(self) -> Text {
-    "the track has two different fixes at {Moment.from_seconds(@at)}"
-  }
-}
-
 // Fixes that are farther apart may be of two storms, and the line between them is no storm at all.
 const max_gap_hours = 24
 
-pub data LongGap { from: UnixTime, to: UnixTime }
+// A jump is a leg that's both longer and faster than this, and so has a bad position at one end. A
+// short leg may be any speed, since fixes that are minutes apart can disagree about the center.
+const max_short_leg_km = 150
+const max_speed_kph = 150
 
-pub LongGap is Shown {
+pub type TrackError = conflict(UnixTime) | long_gap(Leg) | jump(Leg)
+
+pub TrackError is Shown {
   fn text(self) -> Text {
-    times = "{Moment.from_seconds(@from)} and {Moment.from_seconds(@to)}"
-    "the track has more than {max_gap_hours} hours between its fixes at {times}"
+    match self {
+      :conflict(at) => "the track has two different fixes at {Moment.from_seconds(at)}"
+      :long_gap(leg) => "the track has more than {max_gap_hours} hours {between_fixes(leg)}"
+      :jump(leg) => {
+        limits = "more than {max_short_leg_km} km, at more than {max_speed_kph} km/h"
+        "the track moves {limits}, {between_fixes(leg)}"
+      }
+    }
   }
 }
 
-// A leg that's both longer and faster than this has a bad position at one end. A short one may be
-// any speed, since fixes that are minutes apart can disagree about where the center is.
-const max_jump_km = 150
-const max_speed_kph = 150
-
-pub data Jump { from: UnixTime, to: UnixTime }
-
-pub Jump is Shown {
-  fn text(self) -> Text {
-    times = "{Moment.from_seconds(@from)} and {Moment.from_seconds(@to)}"
-    limits = "more than {max_jump_km} km, at more than {max_speed_kph} km/h"
-    "the track moves {limits}, between its fixes at {times}"
-  }
+fn between_fixes(leg: Leg) -> Text {
+  "between its fixes at {Moment.from_seconds(leg.from.at)} and {Moment.from_seconds(leg.to.at)}"
 }
 
 // The fixes may come in any order, and may be repeated. A conflict or a gap anywhere in the track
 // is reported before a jump.
-pub fn Track.new(fixes: [Fix]) -> Track fails ConflictingFixes | LongGap | Jump {
+pub fn Track.new(fixes: [Fix]) -> Track fails TrackError {
   claim fails == is_faulty(fixes)
-  claim if succeeds { result.joins(fixes) }
-  claim if succeeds {
-    every a in fixes {
-      every b in fixes {
-        every at in a.at..=b.at { spans(result.legs, at) }
-      }
-    }
-  }
+  claim if succeeds { result.joins(fixes) and result.is_unbroken(fixes) }
 
   track = join(fixes)
-  if track.legs.first_where(is_too_fast) is some(leg) {
-    fail Jump { from: leg.from.at, to: leg.to.at }
-  }
-
+  if track.first_jump() is some(leg) { fail :jump(leg) }
   track
 }
 
 // Joins each fix to the next one in time.
-fn join(fixes: [Fix]) -> Track fails ConflictingFixes | LongGap {
+fn join(fixes: [Fix]) -> Track fails TrackError {
   claim fails == (fixes_conflict(fixes) or has_long_gap(fixes))
-  claim if succeeds { result.joins(fixes) }
-  claim if succeeds {
-    every a in fixes {
-      every b in fixes {
-        every at in a.at..=b.at { spans(result.legs, at) }
-      }
-    }
-  }
+  claim if succeeds { result.joins(fixes) and result.is_unbroken(fixes) }
 
   in_order = fixes.sorted_by(fix => fix.at)
   if in_order is [only] { return Track { legs: [Leg { from: only, to: only }] } }
@@ -96,10 +71,10 @@ fn join(fixes: [Fix]) -> Track fails ConflictingFixes | LongGap {
 
     from = in_order[i - 1]
     to = in_order[i]
-    if from.at == to.at and from != to { fail ConflictingFixes { at: from.at } }
+    if from.at == to.at and from != to { fail :conflict(from.at) }
     if to.at - from.at > max_gap_hours * 3600 {
       prove is_leg_of(fixes, Leg { from, to })
-      fail LongGap { from: from.at, to: to.at }
+      fail :long_gap(Leg { from, to })
     }
 
     legs.push(Leg { from, to })
@@ -108,11 +83,24 @@ fn join(fixes: [Fix]) -> Track fails ConflictingFixes | LongGap {
   Track { legs }
 }
 
-fn is_too_fast(leg: Leg) -> Bool {
-  claim result == is_jump(leg)
+// `is_jump` has numbers of its own, so that a slip in the constants is caught.
+fn Track.first_jump(self) -> Leg? {
+  claim result == @legs.first_where(leg => is_jump(leg))
 
-  meters = leg.meters()
-  meters > max_jump_km * 1000 and meters * 3600 > max_speed_kph * 1000 * (leg.to.at - leg.from.at)
+  @legs.first_where(leg => {
+    meters = leg.meters()
+    seconds = leg.to.at - leg.from.at
+    meters > max_short_leg_km * 1000 and meters * 3600 > max_speed_kph * 1000 * seconds
+  })
+}
+
+// Whether every second from any one of the fixes to any other is in a leg.
+pub spec fn Track.is_unbroken(self, fixes: [Fix]) -> Bool {
+  every a in fixes {
+    every b in fixes {
+      every at in a.at..=b.at { spans(@legs, at) }
+    }
+  }
 }
 
 spec fn spans(legs: [Leg], at: Int) -> Bool {

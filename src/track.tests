@@ -34,7 +34,7 @@ test "a track may have one fix, or none" {
 
 test "a storm can't be in two places at once" {
   fixes = [fix_at(8, 0, 30, 40, 120), fix_at(9, 0, 0, 0, 120), fix_at(8, 0, 31, 40, 120)]
-  expect Track(fixes) fails ConflictingFixes { .. }
+  expect Track(fixes) fails :conflict(_)
 }
 
 type Step = Int where 0 <= it <= 7
@@ -47,7 +47,7 @@ test "a track is refused at its earliest gap of over 24 hours" (steps: List<(Ste
   fixes = times.map(at => Fix { ..start, at })
   for from in times.sorted() {
     if times.filter(at => at > from).min() is some(to) and to - from > 86_400 {
-      expect Track(fixes) fails LongGap(gap) and gap == LongGap { from, to }
+      expect Track(fixes) fails :long_gap(gap) and gap.from.at == from and gap.to.at == to
       return
     }
   }
