@@ -125,29 +125,23 @@ fn Line.unexpected(self, keywords: [Str]) -> TermsError {
 pub fn Line.name_after(self, count: Size) -> Text fails TermsError {
   if @words.size <= count { fail @error("expected a name after `{@text()}`") }
   name = @words[count..].join(" ")
-  if has_stray_hash(name) {
-    fail @error("put spaces around a # that begins a comment, or a number after one in a name")
-  }
-
-  // A line that ran into this one would lose its wait, its tier or its backup.
-  for word in @words[count..@words.size - 1] {
-    if word is "wait" | "pay" | "backup" {
-      fail @error(
-        "`{word}` can't come before another word in a name, so put it on a line of its own"
-      )
-    }
-  }
-
-  // These were probably meant as a comment or as quoting, and the name would match nothing.
-  if name.contains("//") {
-    fail @error("a name can't have //, and a comment begins with #")
-  }
-
-  if name.contains(`"`) or name.contains("“") or name.contains("”") {
-    fail @error("a name can't have a double quotation mark")
-  }
-
+  if slip_in(name, @words[count..]) is some(message) { fail @error(message) }
   name
+}
+
+// Says what's wrong with a name that has these words. Only the first of its slips is reported.
+fn slip_in(name: Str, words: [Str]) -> Text? {
+  if has_stray_hash(name) {
+    "put spaces around a # that begins a comment, or a number after one in a name"
+  } else if stray_keyword(words) is some(word) {
+    "`{word}` can't come before another word in a name, so put it on a line of its own"
+  } else if has_slashes(name) {
+    "a name can't have //, and a comment begins with #"
+  } else if has_quotation_mark(name) {
+    "a name can't have a double quotation mark"
+  } else {
+    none
+  }
 }
 
 // A # with no number was probably meant to begin a comment. In a gauge's name it would match no
@@ -158,6 +152,22 @@ fn has_stray_hash(name: Str) -> Bool {
   }
 
   false
+}
+
+// A line that ran into the name would lose its wait, its tier or its backup.
+fn stray_keyword(words: [Str]) -> Str? {
+  for at, word in words {
+    if at + 1 < words.size and word is "wait" | "pay" | "backup" { return word }
+  }
+
+  none
+}
+
+// These two were probably meant as a comment or as quoting, and the name would match nothing.
+fn has_slashes(name: Str) -> Bool { name.contains("//") }
+
+fn has_quotation_mark(name: Str) -> Bool {
+  name.contains(`"`) or name.contains("“") or name.contains("”")
 }
 
 pub fn Line.date(self, word: Str) -> Date fails TermsError {
