@@ -291,5 +291,11 @@ pub proof fn missing_days_are_real(
 
   if covered_days(terms.triggers[at], terms.season, cover.starts, days) is some(covered) {
     prove covered.dates().has(day) == covered.has(day.day_number())
+    if Event(id, days, fixes, readings) returns event
+        and terms.markets.get(cover.market) is some(market) {
+      // This is all that the proof needs of the list of missing days, and saves a long search.
+      prove covered.dates().filter(date => event.records.lack(market.gauges, date)).has(day)
+        == (covered.has(day.day_number()) and event.records.lack(market.gauges, day))
+    }
   }
 }

@@ -4,7 +4,7 @@ part of terms
 
 import ./leg { Coordinate, Speed }
 import ./money { Percent, centavo }
-import ./source { Line, Section, TermsError }
+import ./source { Line, Section, TermsError, is_name }
 
 const headings = ["season", "market", "storm", "rain"]
 

@@ -121,8 +121,22 @@ fn Line.unexpected(self, keywords: [Str]) -> TermsError {
   @error("found `{@keyword()}`, but expected one of: {keywords.join(", ")}")
 }
 
-// A name is the rest of the line, after this many words.
+// A name is the rest of its line, and has taken in no other line, comment or quotation.
+pub spec fn is_name(line: Line, words_before: Size, name: Str) -> Bool {
+  opaque
+
+  line.words.size > words_before
+    and name == line.words[words_before..].join(" ")
+    and not (name.contains("//") or name.contains(`"`) or name.contains("“") or name.contains("”"))
+    and every at in words_before..line.words.size - 1 {
+      line.words[at] is not "wait" | "pay" | "backup"
+    }
+}
+
+// Returns the name that follows this many words.
 pub fn Line.name_after(self, count: Size) -> Text fails TermsError {
+  claim if succeeds { is_name(self, count, result) }
+
   if @words.size <= count { fail @error("expected a name after `{@text()}`") }
   name = @words[count..].join(" ")
   if slip_in(name, @words[count..]) is some(message) { fail @error(message) }
@@ -156,6 +170,9 @@ fn has_stray_hash(name: Str) -> Bool {
 
 // A line that ran into the name would lose its wait, its tier or its backup.
 fn stray_keyword(words: [Str]) -> Str? {
+  claim (result is none)
+    == every at in 0..words.size - 1 { words[at] is not "wait" | "pay" | "backup" }
+
   for at, word in words {
     if at + 1 < words.size and word is "wait" | "pay" | "backup" { return word }
   }

@@ -127,15 +127,3 @@ spec fn Clause.is_read_from(self, line: Line, share: Str) -> Bool {
 spec fn is_day_count(line: Line, count: Int) -> Bool {
   line.words is [_, digits, "day" | "days"] and digits.to_int() == count
 }
-
-// A name is the rest of its line, and has taken in no other line, comment or quotation.
-spec fn is_name(line: Line, words_before: Size, name: Str) -> Bool {
-  opaque
-
-  line.words.size > words_before
-    and name == line.words[words_before..].join(" ")
-    and not (name.contains("//") or name.contains(`"`) or name.contains("“") or name.contains("”"))
-    and every at in words_before..line.words.size - 1 {
-      line.words[at] is not "wait" | "pay" | "backup"
-    }
-}
