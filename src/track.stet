@@ -72,10 +72,7 @@ fn join(fixes: [Fix]) -> Track fails TrackError {
     from = in_order[i - 1]
     to = in_order[i]
     if from.at == to.at and from != to { fail :conflict(from.at) }
-    if to.at - from.at > max_gap_hours * 3600 {
-      prove is_leg_of(fixes, Leg { from, to })
-      fail :long_gap(Leg { from, to })
-    }
+    if to.at - from.at > max_gap_hours * 3600 { fail :long_gap(Leg { from, to }) }
 
     legs.push(Leg { from, to })
   }
