@@ -1,5 +1,5 @@
 #!/bin/sh
-# Builds the library for Go, and runs the Go tests and the caller.
+# Builds the library for Go, and runs the Go tests, the caller, and the program in README.md.
 # It runs in the package's folder.
 set -e
 
@@ -35,3 +35,11 @@ for args in "" "../examples/leyte.terms ../examples/season.json ../examples/memb
   grep -q '^usage: payout ' "$scratch/errors"
   test ! -s "$scratch/output"
 done
+
+# README.md's Go program prints the block of text that follows it, in a module that's set up as it says.
+mkdir "$scratch/service"
+sed -n '/^```go$/,/^```$/p' ../README.md | grep -v '^```' >"$scratch/service/main.go"
+sed -n '/^```go$/,$p' ../README.md | sed '1,/^```text$/d' | sed '/^```$/,$d' >"$scratch/shown"
+printf 'module service\ngo 1.24\nrequire typhoon v0.0.0\nreplace typhoon => "%s"\n' "$PWD" >"$scratch/service/go.mod"
+go -C "$scratch/service" run . >"$scratch/output"
+diff "$scratch/shown" "$scratch/output"
