@@ -43,10 +43,14 @@ None.
 - An event's days may be extended or corrected after it has paid, if they still share a day with the
   days of each payment. If they don't, it's taken for a reused id, and the cover is refused.
 - A payment is outside the season only if all of its days are. An id with only zeros holds no days.
+- A cover is refused for the first of its payments that's at fault. A day that's held only by a zero is
+  reported after any other fault.
 - Terms are refused if they have a character that can't be seen, other than spaces, tabs and line
   endings. A comment may have a no-break or zero-width one, but no control character.
 - Spaces and tabs between the words of a name in the terms count as one space. Only they separate words,
   so `pre-pay` isn't the word `pay`.
+- A name with several slips is refused for a stray `#`, or else for a keyword, `//` or a quotation mark,
+  in that order.
 - A number with too many decimal places is refused, in the terms and in JSON, and never rounded.
   Pesos, percentages and millimeters have two, kilometers three, and km/h one.
 - In the sample caller's list, a name or a cover that's `null` is missing. Of two members with the same
@@ -54,7 +58,7 @@ None.
 
 ## Other rules for a season
 - A season is refused for its first fault. Its storms are checked in the order given, then its rain, and
-  then its events.
+  then its events. A fix with no time comes before all of those, and then any value that's out of range.
 - A storm trigger shows the storm with the largest share, then the nearest measurement, then the first
   that the event names. It names no storm if none was measured on a covered day.
 - A statement settles each event against the payments as given, so its own payouts hold no days until
